@@ -1,0 +1,19 @@
+# Notes
+
+## Open questions about the spec
+- **Which route "ignores the turning rule"?** It's taken to be the shortest way from the tractor to
+  the shop for a driver who may turn sharply at junctions, but who still keeps to the lanes at
+  overpasses. Where several tie, none of them may be legal.
+- **When does a route "need a loop to turn around"?** It's taken to mean that there's one stretch of
+  lane that every legal route, and not just the key, drives in both directions.
+- **How large or hard is a maze?** The spec gives no sizes, so there are four levels, each of which
+  fits a sheet of A4.
+
+## Rules that must always hold
+1. Every maze can be solved, and its key leads from the tractor to the farm shop.
+2. The key only drives forward through smooth turns. It never reverses or takes a sharp corner.
+3. The key never jumps between lanes at an overpass.
+4. Every junction permits exactly the turns that its drawing suggests.
+5. Nobody can reach the shop without using a loop to turn around.
+6. The route that ignores the turning rule is never legal.
+7. The same level and seed give the same maze, so a lost key can be made again.
