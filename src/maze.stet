@@ -21,6 +21,7 @@ pub fn Field.number(self, cell: Cell) -> Int {
 
 // The tractor comes in from its yard at `start`, and drives up to the shop at `finish`.
 pub data Maze { field: Field, start: Pose, finish: Pose, tiles: List<Tile> }
+  where tiles.size == field.columns * field.rows
 
 pub fn Maze.empty(field: Field, start: Pose, finish: Pose) -> Maze {
   Maze { field, start, finish, tiles: List.filled(field.size(), Tile {}) }
