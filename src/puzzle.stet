@@ -1,0 +1,84 @@
+// The judge. Only a maze that passes it becomes a Puzzle, and only a Puzzle can be drawn.
+import ./grid { Pose }
+import ./maze { Maze, can_drive }
+import ./routes { is_route }
+
+pub type Rejection = not_joined_up | no_route | shortcut_is_legal | needs_no_loop
+
+// `two_way_gate` is a gate that every route has to drive through in both directions.
+pub type Puzzle {
+  pub readonly maze: Maze,
+  pub readonly key: List<Pose>,
+  pub readonly two_way_gate: Pose,
+}
+  claim is_route(@maze, @key)
+  claim every route: [Pose] {
+    if is_route(@maze, route) {
+      route.has(@two_way_gate) and any back in route { is_reverse(@two_way_gate, back) }
+    }
+  }
+
+// The same gate, facing the other way.
+spec fn is_reverse(pose: Pose, back: Pose) -> Bool {
+  back.heading == pose.heading.opposite()
+    and back.cell.x == pose.cell.x - pose.heading.dx
+    and back.cell.y == pose.cell.y - pose.heading.dy
+}
+
+pub fn judge(take maze: Maze) -> Puzzle {
+  if not maze.is_joined_up() { fail Rejection.not_joined_up }
+  key = routes.shortest_route(maze) else fail Rejection.no_route
+  if not routes.is_legal(maze, key) { panic("the solver broke the turning rule") }
+
+  // Comparing lengths covers every shortcut that ties for the shortest.
+  shortcut = routes.shortcut(maze) else panic("the key shows that the lanes are connected")
+  if shortcut.size == key.size { fail Rejection.shortcut_is_legal }
+
+  for gate in key {
+    back = gate.reversed()
+    if key.has(back) and routes.is_unavoidable(maze, gate) and routes.is_unavoidable(maze, back) {
+      return Puzzle { maze, key, two_way_gate: gate }
+    }
+  }
+
+  fail Rejection.needs_no_loop
+}
+
+// A step for a driver who ignores the turning rule, and will leave a gate on either side.
+spec fn can_cut(maze: Maze, from: Pose, to: Pose) -> Bool {
+  can_drive(maze, from, to)
+    or any back: Pose { is_reverse(from, back) and can_drive(maze, back, to) }
+}
+
+spec fn is_careless_route(maze: Maze, route: [Pose]) -> Bool {
+  route.size > 0
+    and route[0] == maze.start
+    and (route[route.size - 1] == maze.finish or is_reverse(route[route.size - 1], maze.finish))
+    and every at in 1..route.size { can_cut(maze, route[at - 1], route[at]) }
+}
+
+// Ignoring the turning rule beats every legal route. So the shortest way to the shop, or any that
+// ties with it, is never legal.
+pub proof fn shortcut_is_never_legal(puzzle: Puzzle, route: [Pose]) {
+  require is_route(puzzle.maze, route)
+
+  claim has_shorter_careless_route(puzzle.maze, route.size)
+
+  if route.find(puzzle.two_way_gate) is some(out)
+      and route.find_where(pose => is_reverse(puzzle.two_way_gate, pose)) is some(back) {
+    skipping_the_loop_is_shorter(puzzle.maze, route, min(out, back), max(out, back))
+  }
+}
+
+spec fn has_shorter_careless_route(maze: Maze, size: Int) -> Bool {
+  any shorter: [Pose] { is_careless_route(maze, shorter) and shorter.size < size }
+}
+
+proof fn skipping_the_loop_is_shorter(maze: Maze, route: [Pose], out: Int, back: Int) {
+  require is_route(maze, route), 0 <= out < back < route.size, is_reverse(route[out], route[back])
+
+  claim has_shorter_careless_route(maze, route.size)
+
+  spec shorter = route[..out + 1] + route[back + 1..]
+  prove is_careless_route(maze, shorter)
+}
