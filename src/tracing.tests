@@ -1,0 +1,87 @@
+// Reads a picture as a child with a pencil would: by the shapes in the SVG, with no knowledge of
+// cells, tiles or poses. It shares no code with the drawing.
+import vectors { Vec2, vec2 }
+
+pub type Spot = Vec2<F64>
+
+// A line or an arc, as points along it, with the direction of travel at each end.
+pub data Stroke { points: List<Spot>, first_direction: Spot, last_direction: Spot }
+
+pub fn Stroke.first(self) -> Spot { @points[0] }
+
+pub fn Stroke.last(self) -> Spot { @points[@points.size - 1] }
+
+pub fn Stroke.backward(self) -> Stroke {
+  Stroke {
+    points: @points.reversed(),
+    first_direction: -@last_direction,
+    last_direction: -@first_direction,
+  }
+}
+
+// The file's numbers are rounded to a tenth.
+pub fn is_same_spot(a: Spot, b: Spot) -> Bool { (a - b).length() < 0.3 }
+
+// Whether a pencil can run on from this stroke into the next, with no gap and no corner.
+pub fn Stroke.flows_into(self, next: Stroke) -> Bool {
+  is_same_spot(@last(), next.first()) and @last_direction.dot(next.first_direction) > 0.9999
+}
+
+pub fn Stroke.distance_to(self, spot: Spot) -> F64 {
+  var nearest = F64.infinity()
+  for at in 1..@points.size {
+    step = @points[at] - @points[at - 1]
+    offset = spot - @points[at - 1]
+    along = (offset.dot(step) / step.length_squared()).clamp(0.0, 1.0)
+    nearest = min(nearest, (offset - step * along).length())
+  }
+
+  nearest
+}
+
+pub fn attribute(svg: Str, id: Str, name: Str) -> Text {
+  (_, some(after_id)) = svg.cut_text(" id=\"{id}\"") else panic("no element has that id")
+  (_, some(value)) = after_id.cut('>').0.cut_text(" {name}=\"") else panic("no such attribute")
+  value.cut('"').0
+}
+
+pub fn number(word: Str) -> F64 { word.to_float() else panic("not a number") }
+
+pub fn width(svg: Str, id: Str) -> F64 { number(attribute(svg, id, "stroke-width")) }
+
+pub fn strokes(svg: Str, id: Str) -> List<Stroke> {
+  path = attribute(svg, id, "d")
+  path.split('M').filter(part => not part.is_blank()).map(part => match part.words().list() {
+    [x, y, "L", end_x, end_y] => line(spot(x, y), spot(end_x, end_y))
+    [x, y, "A", radius, _, "0", "0", sweep, end_x, end_y] => {
+      arc(spot(x, y), spot(end_x, end_y), number(radius), if sweep == "1" { 1.0 } else { -1.0 })
+    }
+    else => panic("not a line or an arc")
+  })
+}
+
+pub fn spot(x: Str, y: Str) -> Spot { vec2(number(x), number(y)) }
+
+const steps = 16
+
+fn line(from: Spot, to: Spot) -> Stroke {
+  direction = (to - from).normalize_or_zero()
+  points = List.filled_by(steps + 1, step => from.mix(to, F64(step) / F64(steps)))
+  Stroke { points, first_direction: direction, last_direction: direction }
+}
+
+// Finds the center as the SVG standard does. `sense` is 1 if the angle grows along the arc.
+fn arc(from: Spot, to: Spot, radius: F64, sense: F64) -> Stroke {
+  half_angle = ((to - from).length() / 2.0 / radius).asin()
+  chord = (to - from).normalize_or_zero()
+  center = from.mix(to, 0.5) + vec2(-chord.y, chord.x) * (sense * radius * half_angle.cos())
+  Stroke {
+    points: List.filled_by(steps + 1, step => {
+      center + rotated(from - center, sense * 2.0 * half_angle * F64(step) / F64(steps))
+    }),
+    first_direction: rotated(chord, -sense * half_angle),
+    last_direction: rotated(chord, sense * half_angle),
+  }
+}
+
+fn rotated(vector: Spot, angle: F64) -> Spot { vector.rotate(vec2(angle.cos(), angle.sin())) }
