@@ -17,3 +17,10 @@
 5. Nobody can reach the shop without using a loop to turn around.
 6. The route that ignores the turning rule is never legal.
 7. The same level and seed give the same maze, so a lost key can be made again.
+
+## Other rules
+- There are no dead ends: every lane carries on at both ends, apart from the two driveways. A wrong
+  turning can still lead into tracks with no way to the shop, and the player then starts again.
+- A junction always has three lanes, so that it can't be mistaken for an overpass.
+- The tractor can reach every lane, in at least one direction.
+- No bend is tighter than the others: a lane is either straight, or an arc of the one wide radius.
