@@ -9,24 +9,43 @@ data Options {
   level: Level = :medium,  // how large and hard it is
   seed: u64?,              // which maze to make; a random one if it's left out
   out: cli.File?,          // where to save the maze, in place of printing it
+  key: cli.File?,          // also save the key, with arrows along the route
 }
 
 Options is cli.Cli {
-  level as "-l --level", seed as "-s --seed N", out as "-o --out FILE"
+  level as "-l --level", seed as "-s --seed N", out as "-o --out FILE", key as "-k --key FILE"
 }
 
 // A seed that's chosen for the user is short enough to copy from a printed page.
 const random_seeds = 1_000_000
+
+type KeyWouldReplaceMaze {}
 
 fn run(options: Options) {
   seed = options.seed else u64(Random.below(random_seeds))
   puzzle = search.find_puzzle(options.level, seed)
   caption = "Level: {options.level.name} · Seed: {seed}"
   io.save_or_print(options.out?.path(), add => add(sheet.maze_sheet(puzzle, caption)))
+
+  key = options.key else return
+
+  // Two names can only be compared once the file exists, so this has to follow the first save.
+  if options.out is some(out) and io.is_same_file(out.path(), key.path()) {
+    fail KeyWouldReplaceMaze {}
+  }
+
+  io.save_or_print(key.path(), add => add(sheet.key_sheet(puzzle, caption)))
 }
 
 fn main() -> u8 {
   options = cli.read<Options>("tractor-maze") catch e { return cli.report(e) }
-  run(options) catch e { return io.report(1, "tractor-maze: {e}") }
+  run(options) catch e {
+    return match e {
+      io.Error(reason) => io.report(1, "tractor-maze: {reason}")
+      KeyWouldReplaceMaze(_) =>
+        io.report(2, "tractor-maze: --key and --out are the same file, so only the maze was saved")
+    }
+  }
+
   0
 }

@@ -1,5 +1,6 @@
 // These tests run the real main on a simulated machine.
 import server/scenarios { CommandResult, read_file, run_command }
+import ./tracing { attribute }
 
 fn with_tool(scene: fn()) { scenarios.run(main, autostart: false, scene) }
 
@@ -18,6 +19,28 @@ test "the seed that's printed on a random maze makes it again" with scenarios {
     first = run_command("--level easy").stdout
     (_, some(rest)) = first.cut_text("Seed: ") else panic("the page names its seed")
     expect run_command("--level easy --seed {rest.cut('<').0}").stdout == first
+  })
+}
+
+test "--key saves the same maze with its route, which the maze's own page doesn't show"
+    with scenarios {
+  with_tool(() => {
+    maze = run_command("--level easy --key key.svg").stdout
+    key = read_file("key.svg") else panic("the key was saved")
+    expect attribute(key, "lanes", "d") == attribute(maze, "lanes", "d")
+    expect key.contains("id=\"arrows\"") and not maze.contains("id=\"arrows\"")
+    expect not maze.contains("id=\"key")
+  })
+}
+
+test "the key never replaces the maze" with scenarios {
+  with_tool(() => {
+    expect run_command("-l easy -s 3 --out a.svg --key ./a.svg") == CommandResult {
+      exit_code: 2,
+      stderr: "tractor-maze: --key and --out are the same file, so only the maze was saved\n",
+    }
+
+    expect read_file("a.svg") == run_command("-l easy -s 3").stdout
   })
 }
 

@@ -48,3 +48,8 @@ pub fn maze_sheet(puzzle: Puzzle, caption: Str) -> Text {
   subtitle = "Drive to the farm shop, forward all the way. You'll need a loop to turn around!"
   page(puzzle.maze.field, subtitle, caption, drawing.tracks(puzzle.maze))
 }
+
+pub fn key_sheet(puzzle: Puzzle, caption: Str) -> Text {
+  subtitle = "The key: follow the arrows. Where there are two lines, you drive that lane both ways."
+  page(puzzle.maze.field, subtitle, caption, drawing.tracks_with_key(puzzle))
+}

@@ -3,9 +3,10 @@
 set -eu
 
 for level in easy medium hard fiendish; do
-  "$PROGRAM" --level "$level" --seed 18446744073709551615 --out "$level.svg"
+  "$PROGRAM" --level "$level" --seed 18446744073709551615 --out "$level.svg" --key key.svg
   grep -q "Level: $level" "$level.svg"
   tail -n 1 "$level.svg" | grep -qx '</svg>'
+  grep -q 'id="arrows"' key.svg
 done
 
 # With no level, it's medium, and another run prints the same maze.
