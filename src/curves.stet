@@ -2,6 +2,7 @@
 import math { pi }
 import vectors { Vec2, vec2 }
 import ./grid { Cell, Direction, Pose }
+import ./maze { Field }
 import ./tiles { Lane }
 
 pub type Point = Vec2<F64>
@@ -10,6 +11,11 @@ pub const half_cell = 86.6025  // From a cell's center to a gate, if its sides a
 pub const row_height = 150.0
 
 pub fn center(cell: Cell) -> Point { vec2(F64(cell.x) * half_cell, F64(cell.y) * row_height) }
+
+// How far the cells' centers reach to the east and the south. The first is at (0, 0).
+pub fn extent(field: Field) -> Point {
+  center(Cell { x: 2 * field.columns - 1, y: field.rows - 1 })
+}
 
 // Angles are in radians, clockwise from east. Curvature is 1 / radius, and is positive to the
 // right.

@@ -1,7 +1,6 @@
 // Draws a maze's lanes and bridges, and its key.
 import markup
 import ./curves { Curve }
-import ./grid { Pose }
 import ./maze { Maze }
 import ./puzzle { Puzzle }
 
@@ -15,6 +14,8 @@ const bridge_length = 96.0
 // The key keeps to the left, so that a lane that it drives both ways shows two lines.
 const key_shift = -8.0
 const key_width = 5.5
+
+const driveway_length = 280.0
 
 const dirt = "#fbefd0"
 const dark_brown = "#5a3e22"
@@ -32,13 +33,13 @@ fn stroke(id: Literal, lines: [Curve], color: Str, width: F64, ends: Ends = :rou
 }
 
 fn start_driveway(maze: Maze) -> Curve {
-  behind = Pose { ..maze.start, cell: maze.start.reversed().cell }
-  curves.drive(behind, behind.heading)
+  ahead = curves.drive(maze.start, maze.start.heading)
+  Curve { ..ahead, start: ahead.point_at(-driveway_length), length: driveway_length }
 }
 
 fn shop_driveway(maze: Maze) -> Curve { curves.drive(maze.finish, maze.finish.heading) }
 
-fn lane_curves(maze: Maze) -> List<Curve> {
+pub fn lane_curves(maze: Maze) -> List<Curve> {
   [start_driveway(maze), shop_driveway(maze)]
     + maze.field.cells().flat_map(cell => maze.lanes(cell).map(lane => curves.of_lane(cell, lane)))
 }

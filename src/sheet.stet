@@ -3,31 +3,27 @@ import markup
 import vectors { vec2 }
 import ./curves
 import ./drawing
-import ./grid { cell_at }
-import ./maze { Field }
+import ./maze { Field, Maze }
 import ./puzzle { Puzzle }
+import ./scenery { scenery }
 
 // The patch of grass that the maze is drawn on.
 const meadow_corner = vec2(100.0, 370.0)
 const meadow_size = vec2(1900.0, 2220.0)
 
 // How far the grass reaches beyond the centers of the outermost cells, in the maze's own units.
-const margin_before = vec2(100.0, 140.0)
+const margin_before = vec2(100.0, 150.0)
 const margin_after = vec2(100.0, 100.0)
 
 // The SVG transform that centers the field in the meadow, as large as it will go.
 fn fit(field: Field) -> Text {
-  last_center = vec2(
-    curves.center(cell_at(field.columns - 1, 1)).x,
-    curves.center(cell_at(0, field.rows - 1)).y,
-  )
-  size = margin_before + last_center + margin_after
+  size = margin_before + curves.extent(field) + margin_after
   scale = min(meadow_size.x / size.x, meadow_size.y / size.y)
   origin = meadow_corner + (meadow_size - size * scale) * 0.5 + margin_before * scale
   "translate({curves.coordinates(origin)}) scale({scale.to_fixed(4)})"
 }
 
-fn page(field: Field, subtitle: Str, caption: Str, picture: Html) -> Text {
+fn page(maze: Maze, subtitle: Str, caption: Str, tracks: Html) -> Text {
   svg: Html = """
     <svg xmlns="http://www.w3.org/2000/svg" width="210mm" height="297mm" viewBox="0 0 2100 2970" font-family="Verdana, 'DejaVu Sans', sans-serif" text-anchor="middle" fill="#3b2a17">
     <title>The Tractor Can't Reverse</title>
@@ -35,8 +31,8 @@ fn page(field: Field, subtitle: Str, caption: Str, picture: Html) -> Text {
     <text x="1050" y="215" font-size="112" font-weight="bold" fill="#b5301f">The Tractor Can't Reverse</text>
     <text x="1050" y="310" font-size="42">{subtitle}</text>
     <rect x="{meadow_corner.x}" y="{meadow_corner.y}" width="{meadow_size.x}" height="{meadow_size.y}" rx="60" fill="#c4e09b"/>
-    <g transform="{fit(field)}">
-    {picture}</g>
+    <g transform="{fit(maze.field)}">
+    {tracks}{scenery(maze)}</g>
     <text x="1050" y="2880" font-size="30" fill="#75675a">{caption}</text>
     </svg>
 
@@ -46,10 +42,10 @@ fn page(field: Field, subtitle: Str, caption: Str, picture: Html) -> Text {
 
 pub fn maze_sheet(puzzle: Puzzle, caption: Str) -> Text {
   subtitle = "Drive to the farm shop, forward all the way. You'll need a loop to turn around!"
-  page(puzzle.maze.field, subtitle, caption, drawing.tracks(puzzle.maze))
+  page(puzzle.maze, subtitle, caption, drawing.tracks(puzzle.maze))
 }
 
 pub fn key_sheet(puzzle: Puzzle, caption: Str) -> Text {
   subtitle = "The key: follow the arrows. Where there are two lines, you drive that lane both ways."
-  page(puzzle.maze.field, subtitle, caption, drawing.tracks_with_key(puzzle))
+  page(puzzle.maze, subtitle, caption, drawing.tracks_with_key(puzzle))
 }
