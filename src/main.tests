@@ -9,6 +9,7 @@ test "a maze is printed, or saved with --out" with scenarios {
     printed = run_command("--level easy --seed 3")
     expect printed.exit_code == 0 and printed.stderr == ""
     expect printed.stdout.starts_with("<svg ") and printed.stdout.ends_with("</svg>\n")
+    expect printed.stdout.contains("No sharp corners, no reversing.")
     expect run_command("-l easy -s 3 -o maze.svg") == CommandResult {}
     expect read_file("maze.svg") == printed.stdout
   })

@@ -7,6 +7,9 @@ import ./maze { Field, Maze }
 import ./puzzle { Puzzle }
 import ./scenery { scenery }
 
+// Three small pictures that teach the turning rule.
+const rules: Html = embed "art/rules.svg"
+
 // The patch of grass that the maze is drawn on.
 const meadow_corner = vec2(100.0, 370.0)
 const meadow_size = vec2(1900.0, 2220.0)
@@ -33,7 +36,7 @@ fn page(maze: Maze, subtitle: Str, caption: Str, tracks: Html) -> Text {
     <rect x="{meadow_corner.x}" y="{meadow_corner.y}" width="{meadow_size.x}" height="{meadow_size.y}" rx="60" fill="#c4e09b"/>
     <g transform="{fit(maze.field)}">
     {tracks}{scenery(maze)}</g>
-    <text x="1050" y="2880" font-size="30" fill="#75675a">{caption}</text>
+    {rules}<text x="1050" y="2895" font-size="30" fill="#75675a">{caption}</text>
     </svg>
 
     """
