@@ -20,6 +20,7 @@ const driveway_length = 280.0
 const dirt = "#fbefd0"
 const dark_brown = "#5a3e22"
 const red = "#d6281a"
+const blue = "#1559c7"
 
 // The ends of a lane are round, which hides the seam where it joins the next.
 type Ends = round | butt
@@ -66,34 +67,52 @@ fn bridges(maze: Maze) -> Html {
 
 pub fn tracks(maze: Maze) -> Html { Html.join([ground(maze), bridges(maze)]) }
 
-// The key is drawn both before and after the bridges, so it goes under or over as its lane does.
-pub fn tracks_with_key(puzzle: Puzzle) -> Html {
+// One lane's worth of the key. It's a return if the key has already driven that lane the other way.
+data Piece { curve: Curve, is_on_bridge: Bool = false, is_return: Bool = false }
+
+fn key_pieces(puzzle: Puzzle) -> List<Piece> {
   maze = puzzle.maze
-  var line: List<Curve> = [start_driveway(maze).shifted(key_shift)], on_bridges = List<Curve>()
-  for at in 1..puzzle.key.size {
-    from = puzzle.key[at - 1]
-    piece = curves.drive(from, puzzle.key[at].heading).shifted(key_shift)
-    line.push(piece)
-    if maze.tile(from.cell).bridge() is some(lane) and lane.touches(from.entry()) {
-      on_bridges.push(piece)
-    }
+  key = puzzle.key
+  var pieces: List<Piece> = [Piece { curve: start_driveway(maze) }]
+  for at in 1..key.size {
+    from = key[at - 1]
+    pieces.push(Piece {
+      curve: curves.drive(from, key[at].heading),
+      is_on_bridge: maze.tile(from.cell).bridge() is some(lane) and lane.touches(from.entry()),
+      is_return: key[..at].find(key[at].reversed()) is some(earlier)
+        and key[earlier + 1] == from.reversed(),
+    })
   }
 
-  line.push(shop_driveway(maze).shifted(key_shift))
+  pieces + [Piece { curve: shop_driveway(maze) }]
+}
+
+fn key_lines(pieces: [Piece], is_wanted: fn(Piece) -> Bool) -> List<Curve> {
+  pieces.filter(is_wanted).map(piece => piece.curve.shifted(key_shift))
+}
+
+// The key is drawn both before and after the bridges, so it goes under or over as its lane does.
+// Returns are drawn over it in blue.
+pub fn tracks_with_key(puzzle: Puzzle) -> Html {
+  pieces = key_pieces(puzzle)
+  on_bridges = pieces.filter(piece => piece.is_on_bridge)
   Html.join([
-    ground(maze),
-    stroke("key", line, red, key_width),
-    bridges(maze),
-    stroke("key-on-bridges", on_bridges, red, key_width),
-    arrows(line[1..]),
+    ground(puzzle.maze),
+    stroke("key", key_lines(pieces, _ => true), red, key_width),
+    stroke("returns", key_lines(pieces, piece => piece.is_return), blue, key_width),
+    bridges(puzzle.maze),
+    stroke("key-on-bridges", key_lines(on_bridges, _ => true), red, key_width),
+    stroke("returns-on-bridges", key_lines(on_bridges, piece => piece.is_return), blue, key_width),
+    arrows("arrows", key_lines(pieces[1..], _ => true), red),
+    arrows("return-arrows", key_lines(pieces, piece => piece.is_return), blue),
   ])
 }
 
 // An arrowhead at the start of each piece. That's a gate, so it's never hidden under a bridge.
-fn arrows(pieces: [Curve]) -> Html {
+fn arrows(id: Literal, pieces: [Curve], color: Str) -> Html {
   path = pieces.map(piece => arrowhead(piece)).join(" ")
   """
-    <path id="arrows" d="{path}" fill="{red}"/>
+    <path id="{id}" d="{path}" fill="{color}"/>
 
     """
 }

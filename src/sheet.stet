@@ -49,6 +49,6 @@ pub fn maze_sheet(puzzle: Puzzle, caption: Str) -> Text {
 }
 
 pub fn key_sheet(puzzle: Puzzle, caption: Str) -> Text {
-  subtitle = "The key: follow the arrows. Where there are two lines, you drive that lane both ways."
+  subtitle = "The key: follow the arrows. Blue is where you drive back along a lane you've used."
   page(puzzle.maze, subtitle, caption, drawing.tracks_with_key(puzzle))
 }

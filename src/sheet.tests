@@ -27,10 +27,22 @@ fn expect_key_keeps_to_the_lanes(svg: Str) {
   }
 
   // Later shapes cover earlier ones.
-  order = ["lanes", "key", "walls", "decks", "key-on-bridges"].map(
+  order = ["lanes", "key", "returns", "walls", "decks", "key-on-bridges"].map(
     id => svg.find_bytes("id=\"{id}\"") else panic("a layer is missing")
   )
   expect order.is_sorted()
+}
+
+fn expect_blue_just_where_the_key_comes_back(svg: Str) {
+  key = strokes(svg, "key")
+  returns = strokes(svg, "returns")
+  for at, piece in key {
+    is_back = key[..at].any(earlier => follows(piece, earlier.backward(), width(svg, "lanes")))
+    expect returns.has(piece) == is_back
+  }
+
+  on_top = strokes(svg, "key-on-bridges")
+  expect strokes(svg, "returns-on-bridges") == on_top.filter(piece => returns.has(piece))
 }
 
 fn expect_arrows_point_along_the_key(svg: Str) {
@@ -88,6 +100,7 @@ test "at every level, the picture needs a loop, and the key is the shortest smoo
   key_page = key_sheet(puzzle, "")
   expect_only_smooth_three_way_junctions(maze_page)
   expect_key_keeps_to_the_lanes(key_page)
+  expect_blue_just_where_the_key_comes_back(key_page)
   expect_arrows_point_along_the_key(key_page)
 
   (shortest, needs_a_loop) = solve_by_pencil(maze_page)
