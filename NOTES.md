@@ -23,4 +23,8 @@
   turning can still lead into tracks with no way to the shop, and the player then starts again.
 - A junction always has three lanes, so that it can't be mistaken for an overpass.
 - The tractor can reach every lane, in at least one direction.
-- No bend is tighter than the others: a lane is either straight, or an arc of the one wide radius.
+- There are no hairpins: a lane is either straight, or an arc of the one wide radius.
+- A seed is any whole number from 0 to 2^64 - 1. One that the program picks has at most six digits.
+- The maze is written before the key. If `--key` names the same file as `--out`, the maze is kept
+  and the command exits with 2.
+- The key's line keeps to the left of its lane, and is blue where it comes back along a lane.
