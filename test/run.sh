@@ -12,8 +12,7 @@ done
 # With no level, it's medium, and another run prints the same maze.
 "$PROGRAM" --seed 18446744073709551615 | cmp - medium.svg
 
-# A change to the search changes every seed's maze, so pages that are already printed lose their
-# keys. This makes sure that it doesn't happen by accident.
+# The largest seed keeps its maze. pins.sh does the same for other seeds, at every level.
 test "$(grep 'id="lanes"' medium.svg | cksum)" = "1569524395 6216"
 
 "$PROGRAM" --help | grep -q usage

@@ -1,0 +1,33 @@
+#!/bin/sh
+# A change to the search or to a level's row gives seeds other mazes, so pages that are already
+# printed lose their keys. This makes sure that it doesn't happen by accident.
+set -eu
+
+# Each sum covers the lanes, the bridges and the route, and leaves out colors, widths and scenery.
+pin() {
+  "$PROGRAM" --level "$1" --seed "$2" --out maze.svg --key key.svg
+  sum=$({
+    grep -Eo 'id="(lanes|walls)" d="[^"]*"' maze.svg
+    grep -Eo 'id="key" d="[^"]*"' key.svg
+  } | cksum)
+  if [ "$sum" != "$3" ]; then
+    echo "the maze or the key of --level $1 --seed $2 has changed: its sum was $3, and is $sum" >&2
+    exit 1
+  fi
+}
+
+# The search's first attempt succeeds.
+pin easy 0 "1388977106 6510"
+pin medium 0 "1123192188 11027"
+pin hard 0 "2400024547 18023"
+pin fiendish 0 "1270884775 28291"
+
+# It throws away an attempt that has a hairpin.
+pin easy 2 "3455340815 6290"
+pin medium 1 "2106800525 10920"
+pin hard 1 "2832312207 18893"
+pin fiendish 2 "53112556 29552"
+
+# It throws away one with too few forks, and one with a lane that can't be reached.
+pin easy 47 "524098453 5614"
+pin hard 12 "3797888011 17770"
