@@ -11,6 +11,28 @@ test "a puzzle is as hard as its level promises, and has no hairpin" {
   expect maze.tiles.any(tile => tile.bridge() is not none)
 }
 
+test "a maze that's one loop, one fork or one gate short doesn't meet its level" {
+  level = each(Level.all)
+  enough = Survey {
+    key_gates: 50,
+    reached_gates: 99,
+    open_gates: 99,
+    decisions: level.decisions,
+    loops: level.loops,
+  }
+
+  expect meets_level(level, enough)
+  expect not meets_level(level, Survey { ..enough, loops: level.loops - 1 })
+  expect not meets_level(level, Survey { ..enough, decisions: level.decisions - 1 })
+  expect not meets_level(level, Survey { ..enough, reached_gates: 98 })
+}
+
+test "the search reports the survey of the maze that it ends with" {
+  var rng = random.new(u64(each(0..4)))
+  (maze, survey) = anneal(:easy, edit rng)
+  expect Surveyor(maze).survey(maze) == survey
+}
+
 test "the seed decides the maze" {
   maze = find_puzzle(:easy, 7).maze
   expect find_puzzle(:easy, 7).maze == maze

@@ -1,5 +1,6 @@
 // These tests make real puzzles, and then judge the finished pages by their shapes alone.
 import graph
+import ./samples { headings, maze_along, over_the_bridge, pose, round_the_balloon }
 import ./search { Level, find_puzzle }
 import ./tracing { Stroke, attribute, is_same_spot, spot, strokes, width }
 
@@ -59,9 +60,16 @@ fn expect_arrows_point_along_the_key(svg: Str) {
   }
 }
 
-// Solves the maze from its picture, by flowing from lane to lane. Returns the number of lanes in
-// the shortest route, and whether there's a lane that every route has to drive both ways.
-fn solve_by_pencil(svg: Str) -> (Int?, Bool) {
+data Solution {
+  fewest_lanes: Int,
+  // lanes that every route drives both ways, each finished before the next begins
+  turnarounds: Int,
+  forks: Int,  // forks where every route has to take the same branch
+  unreached_lanes: Int,
+}
+
+// Solves the maze from its picture, by flowing from lane to lane.
+fn solve_by_pencil(svg: Str) -> Solution {
   lanes = strokes(svg, "lanes")
   both_ways = lanes + lanes.map(lane => lane.backward())
   flows = graph.Graph.filled_by(both_ways.size, (edit edges, from) => {
@@ -70,12 +78,63 @@ fn solve_by_pencil(svg: Str) -> (Int?, Bool) {
     }
   })
 
-  needed = List.filled_by(
-    both_ways.size,
-    closed => not flows.reached_along([0], (_, to) => to != closed)[1],
-  )
-  route = flows.shortest_path(0, lane => lane == 1)
-  (route.map(path => path.size), any at in 0..lanes.size { needed[at] and needed[at + lanes.size] })
+  route = flows.shortest_path(0, lane => lane == 1) else panic("the picture can't be solved")
+  var turnarounds = 0, forks = 0, since_turning = List<Int>()
+  for at in 1..route.size {
+    is_avoidable = flows.reached_along([0], (_, to) => to != route[at])[1]
+    if is_avoidable { continue }
+    if flows.successors(route[at - 1]).size > 1 { forks += 1 }
+    lane = route[at] % lanes.size
+    if since_turning.has(lane) {
+      turnarounds += 1
+      since_turning.clear()
+    } else {
+      since_turning.push(lane)
+    }
+  }
+
+  is_reached = flows.reached([0])
+  unreached_lanes = List
+    .filled_by(lanes.size, lane => lane)
+    .count(lane => not is_reached[lane] and not is_reached[lane + lanes.size])
+  Solution { fewest_lanes: route.size, turnarounds, forks, unreached_lanes }
+}
+
+test "the pencil counts what can be counted by hand" {
+  var maze = maze_along(round_the_balloon)
+  balloon = Solution { fewest_lanes: 14, turnarounds: 1, forks: 1, unreached_lanes: 0 }
+  expect solve_by_pencil(drawing.tracks(maze).text()) == balloon
+
+  maze.lay_track(pose(8, 4, :east), headings("E E"))
+  expect solve_by_pencil(drawing.tracks(maze).text()) == Solution { ..balloon, unreached_lanes: 2 }
+  expect solve_by_pencil(drawing.tracks(maze_along(over_the_bridge)).text())
+    == Solution { fewest_lanes: 10, turnarounds: 0, forks: 0, unreached_lanes: 0 }
+}
+
+// The turnarounds and forks in README.md's table. They're written out again so that a change to
+// `Level` can't change what's expected of it.
+table promised(level: Level) -> (Int, Int) {
+  :easy     => (1, 5)
+  :medium   => (2, 9)
+  :hard     => (3, 14)
+  :fiendish => (4, 20)
+}
+
+test "each level asks for just what's promised" {
+  level = each(Level.all)
+  expect (level.loops, level.decisions) == promised(level)
+}
+
+// The search's first attempt for this easy seed is one fork short.
+test "at every level, the picture is as hard as promised, and the tractor can reach every lane" {
+  set_time_limit(300s)
+  level = each(Level.all)
+  solution =
+    solve_by_pencil(maze_sheet(find_puzzle(level, if level == :easy { 47 } else { 0 }), ""))
+  (turnarounds, forks) = promised(level)
+  expect solution.turnarounds >= turnarounds
+  expect solution.forks >= forks
+  expect solution.unreached_lanes == 0
 }
 
 // Lanes that share an end all run the same way there, and never more than two on one side.
@@ -103,7 +162,7 @@ test "at every level, the picture needs a loop, and the key is the shortest smoo
   expect_blue_just_where_the_key_comes_back(key_page)
   expect_arrows_point_along_the_key(key_page)
 
-  (shortest, needs_a_loop) = solve_by_pencil(maze_page)
-  expect shortest == strokes(key_page, "key").size
-  expect needs_a_loop
+  solution = solve_by_pencil(maze_page)
+  expect solution.fewest_lanes == strokes(key_page, "key").size
+  expect solution.turnarounds > 0
 }
