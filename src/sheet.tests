@@ -23,15 +23,13 @@ fn expect_key_keeps_to_the_lanes(svg: Str) {
     if at > 0 { expect key[at - 1].flows_into(piece) }
     [lane] =
       both_ways.filter(lane => follows(piece, lane, room)) else panic("the key left its lane")
+
+    // The whole width of the line is to the left of the lane's middle.
+    expect lane.first_direction.cross(piece.first() - lane.first()) < -width(svg, "key") / 2.0
+
     is_bridge = decks.any(deck => deck.points.all(point => lane.distance_to(point) < 0.5))
     expect on_top.has(piece) == is_bridge
   }
-
-  // Later shapes cover earlier ones.
-  order = ["lanes", "key", "returns", "walls", "decks", "key-on-bridges"].map(
-    id => svg.find_bytes("id=\"{id}\"") else panic("a layer is missing")
-  )
-  expect order.is_sorted()
 }
 
 fn expect_blue_just_where_the_key_comes_back(svg: Str) {
@@ -46,17 +44,19 @@ fn expect_blue_just_where_the_key_comes_back(svg: Str) {
   expect strokes(svg, "returns-on-bridges") == on_top.filter(piece => returns.has(piece))
 }
 
-fn expect_arrows_point_along_the_key(svg: Str) {
-  key = strokes(svg, "key")
-  path = attribute(svg, "arrows", "d")
+// Each of these pieces of line begins with an arrow that points along it, and is wider than it.
+fn expect_arrows_point_along(svg: Str, id: Str, pieces: [Stroke]) {
+  path = attribute(svg, id, "d")
   arrows = path.split('Z').filter(arrow => not arrow.is_blank())
-  expect arrows.size == key.size - 1
+  expect arrows.size == pieces.size and arrows.size > 0
   for at, arrow in arrows {
     ["M", x, y, "L", left_x, left_y, "L", right_x, right_y] =
       arrow.words().list() else panic("not a triangle")
-    tail = spot(left_x, left_y).mix(spot(right_x, right_y), 0.5)
-    expect (spot(x, y) - tail).normalize_or_zero().dot(key[at].last_direction) > 0.999
-    expect (tail - key[at].last()).length() < 20.0
+    (left, right) = (spot(left_x, left_y), spot(right_x, right_y))
+    tail = left.mix(right, 0.5)
+    expect (spot(x, y) - tail).normalize_or_zero().dot(pieces[at].first_direction) > 0.999
+    expect (tail - pieces[at].first()).length() < 20.0
+    expect 2.0 * width(svg, "key") < (left - right).length() < width(svg, "lanes")
   }
 }
 
@@ -160,9 +160,63 @@ test "at every level, the picture needs a loop, and the key is the shortest smoo
   expect_only_smooth_three_way_junctions(maze_page)
   expect_key_keeps_to_the_lanes(key_page)
   expect_blue_just_where_the_key_comes_back(key_page)
-  expect_arrows_point_along_the_key(key_page)
+  expect_arrows_point_along(key_page, "arrows", strokes(key_page, "key")[1..])
+  expect_arrows_point_along(key_page, "return-arrows", strokes(key_page, "returns"))
 
   solution = solve_by_pencil(maze_page)
   expect solution.fewest_lanes == strokes(key_page, "key").size
   expect solution.turnarounds > 0
+}
+
+// The ids of a page's layers, from the bottom up.
+fn layers(svg: Str) -> List<Text> {
+  svg.split_text(" id=\"").list()[1..].map(rest => "{rest.cut('"').0}")
+}
+
+test "each layer covers just those that it should" {
+  puzzle = find_puzzle(:easy, 2)
+  expect layers(maze_sheet(puzzle, "")) == ["edges", "lanes", "walls", "decks"]
+  expect layers(key_sheet(puzzle, "")) == [
+    "edges", "lanes", "key", "returns", "walls", "decks", "key-on-bridges", "returns-on-bridges",
+    "arrows", "return-arrows",
+  ]
+}
+
+test "the key's page has the same lanes and bridges as the maze's, and every lane has its edges" {
+  puzzle = find_puzzle(:easy, 2)
+  maze_page = maze_sheet(puzzle, "")
+  key_page = key_sheet(puzzle, "")
+  for id in layers(maze_page) {
+    expect attribute(key_page, id, "d") == attribute(maze_page, id, "d")
+  }
+
+  expect attribute(maze_page, "edges", "d") == attribute(maze_page, "lanes", "d")
+  expect width(maze_page, "lanes") < width(maze_page, "edges") < width(maze_page, "walls")
+}
+
+// Which of red, green and blue is strongest in a color such as "#d6281a".
+fn hue(color: Str) -> Str {
+  strengths = [color[1..3], color[3..5], color[5..7]]
+  ["red", "green", "blue"][strengths.find_max_by(digits => digits) else panic("there are three")]
+}
+
+test "the key is red and its returns are blue, and nothing changes its look on a bridge" {
+  svg = key_sheet(find_puzzle(:easy, 2), "")
+  for (below, above) in [
+    ("lanes", "decks"),
+    ("key", "key-on-bridges"),
+    ("returns", "returns-on-bridges"),
+  ] {
+    expect attribute(svg, above, "stroke") == attribute(svg, below, "stroke")
+    expect width(svg, above) == width(svg, below)
+  }
+
+  // A wall with round ends would run right across its own lane.
+  expect attribute(svg, "walls", "stroke-linecap") == "butt"
+  expect attribute(svg, "walls", "stroke") == attribute(svg, "edges", "stroke")
+  expect attribute(svg, "edges", "stroke") != attribute(svg, "lanes", "stroke")
+  for (line, arrows, color) in [("key", "arrows", "red"), ("returns", "return-arrows", "blue")] {
+    expect hue(attribute(svg, line, "stroke")) == color
+    expect attribute(svg, arrows, "fill") == attribute(svg, line, "stroke")
+  }
 }
