@@ -1,8 +1,10 @@
 import ./grid { Cell, Direction, Pose }
 import ./maze { Field }
 import ./samples { pose }
+import ./search { Level }
 import ./tiles { Tile, all_tiles }
-import ./tracing { Stroke, is_same_spot, strokes, width }
+import ./tracing { Stroke, least_grass, strokes, width }
+import ./worst_case { driveways, possible_lanes }
 
 const middle = Cell { x: 1, y: 1 }
 
@@ -33,14 +35,6 @@ test "each tile permits exactly the turns that flow smoothly in its drawing" {
   }
 }
 
-fn is_fork(a: Stroke, b: Stroke) -> Bool {
-  [a.first(), a.last()].any(end => is_same_spot(end, b.first()) or is_same_spot(end, b.last()))
-}
-
-fn gap(a: Stroke, b: Stroke) -> F64 {
-  a.points.map(point => b.distance_to(point)).min_by(distance => distance) else panic("no points")
-}
-
 test "two lanes that touch either fork or have a bridge, and others have grass between them" {
   for tile in all_tiles {
     svg = tracks(maze_of(tile)).into_text()
@@ -48,13 +42,32 @@ test "two lanes that touch either fork or have a bridge, and others have grass b
     var crossings = 0
     for at, lane in lanes {
       for other in lanes[..at] {
-        if not is_fork(lane, other) and gap(lane, other) < width(svg, "edges") + 8.0 {
+        if not lane.shares_an_end_with(other)
+            and lane.comes_within(width(svg, "edges") + least_grass, other) {
           crossings += 1
         }
       }
     }
 
     expect crossings == strokes(svg, "walls").size and crossings <= 1
+  }
+}
+
+test "whatever the seed, lanes of different cells and the driveways only touch where they join" {
+  set_time_limit(120s)
+  field = each(Level.all).field()
+  groups = driveways(field).map(driveway => List.filled(1, driveway))
+    + field.cells().map(cell => possible_lanes(field, cell))
+  clearance = width(tracks(maze_of(Tile {})).text(), "edges") + least_grass
+  var earlier = List<Stroke>()
+  for group in groups {
+    for lane in group {
+      expect earlier.all(
+        other => not lane.comes_within(clearance, other) or lane.shares_an_end_with(other)
+      )
+    }
+
+    earlier.extend(group)
   }
 }
 
@@ -67,7 +80,7 @@ test "a bridge follows one lane, and its walls reach right across the other" {
     expect (wall.points + strokes(svg, "decks")[0].points).all(
       point => upper.distance_to(point) < 0.5
     )
-    expect gap(wall, lower) < 4.0
+    expect wall.comes_within(4.0, lower)
     for end in [wall, wall.backward()] {
       corner = end.first_direction.perpendicular() * (side * width(svg, "lanes"))
       expect lower.distance_to(end.first() + corner) > width(svg, "edges") / 2.0

@@ -2,7 +2,8 @@
 import graph
 import ./samples { headings, maze_along, over_the_bridge, pose, round_the_balloon }
 import ./search { Level, find_puzzle }
-import ./tracing { Stroke, attribute, is_same_spot, spot, strokes, width }
+import ./tracing { Stroke, attribute, is_same_spot, least_grass, spot, strokes, width }
+import ./worst_case { driveways, possible_lanes }
 
 // Whether a piece of the key stays on this one lane, from its beginning to its end.
 fn follows(piece: Stroke, lane: Stroke, half_width: F64) -> Bool {
@@ -152,12 +153,45 @@ fn expect_only_smooth_three_way_junctions(svg: Str) {
   expect loose_ends == 2  // One is in the yard, and one at the shop.
 }
 
+// Whether this wall is on the upper lane, and stands where that passes over the lower.
+fn bridges(wall: Stroke, upper: Stroke, lower: Stroke) -> Bool {
+  wall.points.all(point => upper.distance_to(point) < 0.5) and wall.comes_within(4.0, lower)
+}
+
+fn expect_lanes_only_touch_at_junctions_and_bridges(svg: Str) {
+  lanes = strokes(svg, "lanes")
+  walls = strokes(svg, "walls")
+  clearance = width(svg, "edges") + least_grass
+  var crossings = 0
+  for at, lane in lanes {
+    for other in lanes[..at] {
+      if lane.comes_within(clearance, other) and not lane.shares_an_end_with(other) {
+        expect walls.count(wall => bridges(wall, lane, other) or bridges(wall, other, lane)) == 1
+        crossings += 1
+      }
+    }
+  }
+
+  expect crossings == walls.size and crossings > 0
+}
+
+// This is what lets the tests of the worst case speak for real pages.
+fn expect_only_possible_lanes(svg: Str, field: Field) {
+  lanes = strokes(svg, "lanes")
+  possible = field.cells().flat_map(cell => possible_lanes(field, cell))
+  expect lanes[..2] == driveways(field)
+  expect lanes[2..].all(lane => possible.has(lane))
+}
+
 test "at every level, the picture needs a loop, and the key is the shortest smooth way through it" {
   set_time_limit(300s)
-  puzzle = find_puzzle(each(Level.all), 2)
+  level = each(Level.all)
+  puzzle = find_puzzle(level, 2)
   maze_page = maze_sheet(puzzle, "")
   key_page = key_sheet(puzzle, "")
   expect_only_smooth_three_way_junctions(maze_page)
+  expect_lanes_only_touch_at_junctions_and_bridges(maze_page)
+  expect_only_possible_lanes(maze_page, level.field())
   expect_key_keeps_to_the_lanes(key_page)
   expect_blue_just_where_the_key_comes_back(key_page)
   expect_arrows_point_along(key_page, "arrows", strokes(key_page, "key")[1..])

@@ -39,6 +39,22 @@ pub fn Stroke.distance_to(self, spot: Spot) -> F64 {
   nearest
 }
 
+pub fn Stroke.shares_an_end_with(self, other: Stroke) -> Bool {
+  [@first(), @last()].any(
+    end => is_same_spot(end, other.first()) or is_same_spot(end, other.last())
+  )
+}
+
+fn Stroke.length(self) -> F64 { (@points[1] - @points[0]).length() * F64(steps) }
+
+pub fn Stroke.comes_within(self, gap: F64, other: Stroke) -> Bool {
+  is_in_reach = (@first() - other.first()).length() < @length() + gap + other.length()
+  is_in_reach and @points.any(point => other.distance_to(point) < gap)
+}
+
+// Two things with less grass than this between them look as if they touch.
+pub const least_grass = 8.0
+
 pub fn attribute(svg: Str, id: Str, name: Str) -> Text {
   (_, some(after_id)) = svg.cut_text(" id=\"{id}\"") else panic("no element has that id")
   (_, some(value)) = after_id.cut('>').0.cut_text(" {name}=\"") else panic("no such attribute")
