@@ -1,5 +1,7 @@
 // These tests make real puzzles, and then judge the finished pages by their shapes alone.
 import graph
+import ./layout { first_track }
+import ./measuring { around, measure }
 import ./samples { headings, maze_along, over_the_bridge, pose, round_the_balloon }
 import ./search { Level, find_puzzle }
 import ./tracing { Stroke, attribute, is_same_spot, least_grass, spot, strokes, width }
@@ -253,4 +255,25 @@ test "the key is red and its returns are blue, and nothing changes its look on a
     expect hue(attribute(svg, line, "stroke")) == color
     expect attribute(svg, arrows, "fill") == attribute(svg, line, "stroke")
   }
+}
+
+test "whatever the seed, the lanes, the tractor and the shop are on the meadow, and nearly fill it" {
+  field = each(Level.all).field()
+  maze = first_track(field)
+  svg = page(maze, "", "", drawing.tracks(maze))
+  scene = measure(svg)
+  lanes = driveways(field) + field.cells().flat_map(cell => possible_lanes(field, cell))
+  tracks = around(lanes.flat_map(lane => lane.points)).grown(width(svg, "walls") / 2.0)
+
+  // This field is nearly bare, so it also has props right at its edges.
+  shapes = scene.pictures.flat_map(picture => picture) + [tracks]
+  drawn = around(shapes.flat_map(shape => [shape.low, shape.high])).transformed(scene.fit)
+  expect scene.meadow.holds(drawn.grown(least_grass))
+  expect (drawn.high - drawn.low).over(scene.meadow.high - scene.meadow.low).max_abs_component()
+    > 0.9
+
+  // A printer can't reach the edge of the paper, so a centimeter is left.
+  expect svg.contains(`width="210mm" height="297mm" viewBox="0 0 2100 2970"`)
+  expect scene.paper == around([vec2(0.0, 0.0), vec2(2100.0, 2970.0)])
+  expect scene.paper.holds(scene.meadow.grown(100.0))
 }
