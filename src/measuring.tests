@@ -109,21 +109,20 @@ pub data Scene {
 }
 
 pub fn measure(svg: Str) -> Scene {
-  elements = svg.split('<').list()
-  rectangles = elements.filter(element => element.starts_with("rect "))
-  maze = elements.find_where(element => element.starts_with("g ")) else panic("the maze is a group")
+  rectangles = svg.split('<').filter(element => element.starts_with("rect "))
+  (_, some(maze)) = svg.cut_text("<g") else panic("the maze is a group")
   Scene {
     paper: outline(rectangles[0]),
     meadow: outline(rectangles[1]),
-    fit: value(elements[maze], "transform") else panic("the maze is fitted"),
-    pictures: pictures(elements[maze + 1..]),
+    fit: value(maze.cut('>').0, "transform") else panic("the maze is fitted"),
+    pictures: pictures(maze),
   }
 }
 
-// Each group directly inside the maze's own is a picture.
-fn pictures(elements: [Str]) -> List<Picture> {
+// Measures each outermost group, as far as the end of any group that encloses them.
+pub fn pictures(svg: Str) -> List<Picture> {
   var found = List<Picture>(), groups = List<Str>()
-  for element in elements {
+  for element in svg.split('<') {
     if element.starts_with("g ") {
       if groups.is_empty() { found.push([]) }
       groups.push(element)
