@@ -51,6 +51,13 @@ pub fn Pose.entry(self) -> Direction { @heading.opposite() }
 // The same gate, facing the other way.
 pub fn Pose.reversed(self) -> Pose { @cell.exit(@entry()) }
 
+// What `reversed` means, for claims.
+pub spec fn is_reverse(pose: Pose, back: Pose) -> Bool {
+  back.heading == pose.heading.opposite()
+    and back.cell.x == pose.cell.x - pose.heading.dx
+    and back.cell.y == pose.cell.y - pose.heading.dy
+}
+
 test "a tractor that's turned around twice is as it was" (column: i8, row: i8, heading: Direction) {
   pose = Pose { cell: cell_at(column, row), heading }
   expect pose.reversed() != pose

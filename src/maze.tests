@@ -34,6 +34,12 @@ test "a dead end isn't joined up" {
   expect not maze.is_joined_up()
 }
 
+test "a lane that runs off the field isn't joined up" {
+  var maze = maze_along("E E E")
+  maze.lay_track(pose(2, 2, :east), headings("NE NE NE"))
+  expect not maze.is_joined_up()
+}
+
 test "a gate that forks both ways isn't joined up" {
   var ring = maze_along("E E E E")
   ring.lay_track(pose(4, 2, :east), headings("NW SW E"))
@@ -45,4 +51,10 @@ test "cells are numbered in order" {
   field = Field { columns: 3, rows: 4 }
   for number, cell in field.cells() { expect field.has(cell) and field.number(cell) == number }
   expect not field.has(each(cell_at(-1, 1), cell_at(3, 0), cell_at(0, -1), cell_at(0, 4)))
+}
+
+test "a spot between two cells isn't in the field, and has no lanes" {
+  maze = maze_along("E E E")
+  between = each(Cell { x: 1, y: 2 }, Cell { x: 2, y: 1 })
+  expect not maze.field.has(between) and maze.lanes(between).is_empty()
 }

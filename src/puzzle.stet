@@ -1,6 +1,6 @@
 // The judge. Only a maze that passes it becomes a Puzzle, and only a Puzzle can be drawn.
-import ./grid { Pose }
-import ./maze { Maze, can_drive }
+import ./grid { Pose, is_reverse }
+import ./maze { Maze, can_drive, has_no_crowded_junction, has_no_dead_end }
 import ./routes { is_route }
 
 pub type Rejection = not_joined_up | no_route | shortcut_is_legal | needs_no_loop
@@ -11,19 +11,14 @@ pub type Puzzle {
   pub readonly key: List<Pose>,
   pub readonly two_way_gate: Pose,
 }
+  claim has_no_dead_end(@maze)
+  claim has_no_crowded_junction(@maze)
   claim is_route(@maze, @key)
   claim every route: [Pose] {
     if is_route(@maze, route) {
       route.has(@two_way_gate) and any back in route { is_reverse(@two_way_gate, back) }
     }
   }
-
-// The same gate, facing the other way.
-spec fn is_reverse(pose: Pose, back: Pose) -> Bool {
-  back.heading == pose.heading.opposite()
-    and back.cell.x == pose.cell.x - pose.heading.dx
-    and back.cell.y == pose.cell.y - pose.heading.dy
-}
 
 pub fn judge(take maze: Maze) -> Puzzle {
   if not maze.is_joined_up() { fail Rejection.not_joined_up }
