@@ -87,8 +87,6 @@ pub fn crowds_a_junction(maze: Maze, patches: [Patch]) -> Bool {
   }))
 }
 
-pub fn hairpins(tile: Tile) -> Int { tile.lanes.count(lane => lane.bend() == :tight) }
-
 // How good a tile looks, in points. The best fields are full of sweeping curves, with no bare
 // patches, and aren't so thick with forks and bridges that the eye can't follow a track.
 pub fn looks(tile: Tile, hairpin_cost: Int) -> Int {

@@ -93,6 +93,23 @@ pub proof fn never_backs_out(maze: Maze, from: Pose, to: Pose) {
   claim to.heading.dx != -from.heading.dx or to.heading.dy != -from.heading.dy
 }
 
+// No lane turns the tractor by more than a sixth of a circle.
+pub spec fn has_no_hairpin(maze: Maze) -> Bool {
+  every from: Pose {
+    every to: Pose {
+      if can_drive(maze, from, to) {
+        (Int(to.heading) - Int(from.heading)).floor_mod(6) is 0 | 1 | 5
+      }
+    }
+  }
+}
+
+pub fn Maze.bends_gently(self) -> Bool {
+  claim if result { has_no_hairpin(self) }
+
+  @tiles.all(tile => tile.lanes.all(lane => lane.bend() != :tight))
+}
+
 // How many lanes meet at this gate, counting the driveways at the start and the finish.
 pub fn Maze.lanes_at(self, gate: Pose) -> Int {
   claim every back: Pose {

@@ -1,9 +1,9 @@
 // The judge. Only a maze that passes it becomes a Puzzle, and only a Puzzle can be drawn.
 import ./grid { Pose, is_reverse }
-import ./maze { Maze, can_drive, has_no_crowded_junction, has_no_dead_end }
+import ./maze { Maze, can_drive, has_no_crowded_junction, has_no_dead_end, has_no_hairpin }
 import ./routes { is_route }
 
-pub type Rejection = not_joined_up | no_route | shortcut_is_legal | needs_no_loop
+pub type Rejection = not_joined_up | no_route | shortcut_is_legal | needs_no_loop | hairpin
 
 // `two_way_gate` is a gate that every route has to drive through in both directions.
 pub type Puzzle {
@@ -13,6 +13,7 @@ pub type Puzzle {
 }
   claim has_no_dead_end(@maze)
   claim has_no_crowded_junction(@maze)
+  claim has_no_hairpin(@maze)
   claim is_route(@maze, @key)
   claim every route: [Pose] {
     if is_route(@maze, route) {
@@ -29,14 +30,20 @@ pub fn judge(take maze: Maze) -> Puzzle {
   shortcut = routes.shortcut(maze) else panic("the key shows that the lanes are connected")
   if shortcut.size == key.size { fail Rejection.shortcut_is_legal }
 
+  two_way_gate = find_two_way_gate(maze, key) else fail Rejection.needs_no_loop
+  if not maze.bends_gently() { fail Rejection.hairpin }
+  Puzzle { maze, key, two_way_gate }
+}
+
+fn find_two_way_gate(maze: Maze, key: [Pose]) -> Pose? {
   for gate in key {
     back = gate.reversed()
     if key.has(back) and routes.is_unavoidable(maze, gate) and routes.is_unavoidable(maze, back) {
-      return Puzzle { maze, key, two_way_gate: gate }
+      return gate
     }
   }
 
-  fail Rejection.needs_no_loop
+  none
 }
 
 // A step for a driver who ignores the turning rule, and will leave a gate on either side.

@@ -40,3 +40,9 @@ test "a maze is rejected if the shop can't be reached" {
   maze.finish = pose(7, 1, :east)
   expect judge(maze) fails Rejection.no_route
 }
+
+test "a maze is rejected if it has a hairpin, to either side" {
+  expect judge(
+    maze_along(each("E E E NE SE W W W SW", "E E E SE NE W W W SW"))
+  ) fails Rejection.hairpin
+}

@@ -21,10 +21,7 @@ pub fn find_puzzle(level: Level, seed: u64) -> Puzzle {
   var rng = random.new(seed)
   loop {
     (maze, survey) = anneal(level, edit rng)
-    if not meets_level(level, survey) or maze.tiles.any(tile => layout.hairpins(tile) > 0) {
-      continue
-    }
-
+    if not meets_level(level, survey) { continue }
     return puzzle.judge(maze) catch _ { continue }
   }
 }
