@@ -1,9 +1,15 @@
 // The judge. Only a maze that passes it becomes a Puzzle, and only a Puzzle can be drawn.
 import ./grid { Pose, is_reverse }
 import ./maze { Maze, can_drive, has_no_crowded_junction, has_no_dead_end, has_no_hairpin }
-import ./routes { is_route }
+import ./routes { has_no_unreachable_lane, is_route }
 
-pub type Rejection = not_joined_up | no_route | shortcut_is_legal | needs_no_loop | hairpin
+pub type Rejection =
+  | not_joined_up
+  | no_route
+  | shortcut_is_legal
+  | needs_no_loop
+  | hairpin
+  | unreachable_lane
 
 // `two_way_gate` is a gate that every route has to drive through in both directions.
 pub type Puzzle {
@@ -14,6 +20,7 @@ pub type Puzzle {
   claim has_no_dead_end(@maze)
   claim has_no_crowded_junction(@maze)
   claim has_no_hairpin(@maze)
+  claim has_no_unreachable_lane(@maze)
   claim is_route(@maze, @key)
   claim every route: [Pose] {
     if is_route(@maze, route) {
@@ -32,6 +39,7 @@ pub fn judge(take maze: Maze) -> Puzzle {
 
   two_way_gate = find_two_way_gate(maze, key) else fail Rejection.needs_no_loop
   if not maze.bends_gently() { fail Rejection.hairpin }
+  if not routes.reaches_every_lane(maze) { fail Rejection.unreachable_lane }
   Puzzle { maze, key, two_way_gate }
 }
 

@@ -46,3 +46,9 @@ test "a maze is rejected if it has a hairpin, to either side" {
     maze_along(each("E E E NE SE W W W SW", "E E E SE NE W W W SW"))
   ) fails Rejection.hairpin
 }
+
+test "a maze is rejected if it has a ring that only crosses the other lanes by bridges" {
+  var maze = maze_along(round_the_balloon)
+  maze.lay_track(pose(11, 1, :east), headings("SE SW W NW NE E"))
+  expect judge(maze) fails Rejection.unreachable_lane
+}

@@ -1,13 +1,16 @@
 // Routes through a maze. These are the plain versions, which judge what the search proposes.
-import ./grid { Pose }
+import ./grid { Cell, Pose }
 import ./maze { Maze, can_drive }
 
-// A drive from the start to the finish that keeps the turning rule all the way.
+// A drive from the start that keeps the turning rule all the way.
+spec fn is_drive(maze: Maze, drive: [Pose]) -> Bool {
+  drive.size > 0
+    and drive[0] == maze.start
+    and every at in 1..drive.size { can_drive(maze, drive[at - 1], drive[at]) }
+}
+
 pub spec fn is_route(maze: Maze, route: [Pose]) -> Bool {
-  route.size > 0
-    and route[0] == maze.start
-    and route[route.size - 1] == maze.finish
-    and every at in 1..route.size { can_drive(maze, route[at - 1], route[at]) }
+  is_drive(maze, route) and route[route.size - 1] == maze.finish
 }
 
 pub fn is_legal(maze: Maze, route: [Pose]) -> Bool {
@@ -82,7 +85,9 @@ spec fn is_fenced(maze: Maze, checkpoint: Pose, inside: Set<Pose>) -> Bool {
 // Everywhere that a tractor can get to, if it has to stop at the checkpoint.
 fn reached_before(maze: Maze, checkpoint: Pose) -> Set<Pose> {
   claim is_fenced(maze, checkpoint, result)
+  claim every pose in result { can_reach(maze, pose) }
 
+  prove leads_to(maze, Drive { poses: [maze.start] }, maze.start)
   var reached = Set<Pose>(), waiting: List<Pose> = [maze.start]
   while waiting.pop() is some(pose) {
     invariant reached.has(maze.start) or waiting.has(maze.start)
@@ -92,8 +97,12 @@ fn reached_before(maze: Maze, checkpoint: Pose) -> Set<Pose> {
       }
     }
 
+    invariant every seen in reached { can_reach(maze, seen) }
+    invariant every next in waiting { can_reach(maze, next) }
+
     if reached.has(pose) { continue }
     reached.add(pose)
+    proof reaches_one_more(maze, pose)
     if pose != checkpoint { waiting.append(maze.moves(pose)) }
   }
 
@@ -106,4 +115,48 @@ proof fn stays_inside(maze: Maze, checkpoint: Pose, inside: Set<Pose>, route: [P
   claim route.has(checkpoint) or inside.has(route[at])
 
   if at > 0 { stays_inside(maze, checkpoint, inside, route, at - 1) }
+}
+
+// A plain list has a limit on its size. This has none, so any drive can be made one lane longer.
+spec data Drive { poses: List<Pose> }
+
+spec fn leads_to(maze: Maze, drive: Drive, end: Pose) -> Bool {
+  is_drive(maze, drive.poses) and drive.poses[drive.poses.size - 1] == end
+}
+
+spec fn can_reach(maze: Maze, pose: Pose) -> Bool {
+  any drive: Drive { leads_to(maze, drive, pose) }
+}
+
+proof fn reaches_one_more(maze: Maze, from: Pose) {
+  require can_reach(maze, from)
+
+  claim every to: Pose {
+    if can_drive(maze, from, to) { can_reach(maze, to) }
+  } by {
+    prove every drive: Drive {
+      if leads_to(maze, drive, from) and can_drive(maze, from, to) {
+        leads_to(maze, Drive { poses: drive.poses + [to] }, to)
+      }
+    }
+  }
+}
+
+// The tractor can drive onto every lane, from one end or the other.
+pub spec fn has_no_unreachable_lane(maze: Maze) -> Bool {
+  every cell: Cell {
+    every lane in maze.lanes(cell) {
+      can_reach(maze, Pose { cell, heading: lane.from.opposite() })
+        or can_reach(maze, Pose { cell, heading: lane.to.opposite() })
+    }
+  }
+}
+
+pub fn reaches_every_lane(maze: Maze) -> Bool {
+  claim if result { has_no_unreachable_lane(maze) }
+
+  reached = reached_before(maze, maze.finish)
+  maze.field.cells().all(cell => maze.lanes(cell).all(lane => {
+    [lane.from, lane.to].any(side => reached.has(Pose { cell, heading: side.opposite() }))
+  }))
 }
