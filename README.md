@@ -12,7 +12,9 @@ obvious way to the farm shop never works: it has to find a loop and turn around.
     tmp/main --level easy --seed 42 --key key.svg > maze.svg
 
 Each picture is an A4 page of SVG, which a browser can print. Its level and seed are at the foot,
-and make the same maze again. The key is a shortest route, with arrows along it.
+and make the same maze again. The key shows a route of the fewest lanes, with arrows along it. A
+*lane* here is one piece of track: a short straight, or a sixth of a circle. A straight is a tenth
+longer than an arc, so another route may be a little shorter by distance.
 
 | Level | Times you must turn around | Forks you must get right | Usually takes |
 |-|-|-|-|
@@ -50,7 +52,7 @@ The proofs are about the maze's plan of lanes, and not about its picture.
 - Each junction permits exactly the turns that flow smoothly in its drawing, and lanes only touch at
   a junction or a bridge. This is tried for everything that a cell can hold.
 - The drawn key is one smooth line that stays on its lanes, goes over and under the right bridges,
-  has its arrows pointing forward, and is as short as any route. The tests read a page of each level
-  back, and solve it by its shapes alone.
+  has its arrows pointing forward, and has as few lanes as any route. The tests read a page of each
+  level back, and solve it by its shapes alone.
 - The search finds a maze, and a seed always gives the same one. It has no time limit, and tries
   again until it succeeds.

@@ -23,6 +23,9 @@ pub type Puzzle {
   claim has_no_unreachable_lane(@maze)
   claim is_route(@maze, @key)
   claim every route: [Pose] {
+    if is_route(@maze, route) { @key.size <= route.size }
+  }
+  claim every route: [Pose] {
     if is_route(@maze, route) {
       route.has(@two_way_gate) and any back in route { is_reverse(@two_way_gate, back) }
     }
@@ -32,6 +35,7 @@ pub fn judge(take maze: Maze) -> Puzzle {
   if not maze.is_joined_up() { fail Rejection.not_joined_up }
   key = routes.shortest_route(maze) else fail Rejection.no_route
   if not routes.is_legal(maze, key) { panic("the solver broke the turning rule") }
+  if not routes.needs_at_least(maze, key.size - 1) { panic("the solver missed a shorter route") }
 
   // Comparing lengths covers every shortcut that ties for the shortest.
   shortcut = routes.shortcut(maze) else panic("the key shows that the lanes are connected")

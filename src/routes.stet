@@ -24,6 +24,7 @@ pub fn is_legal(maze: Maze, route: [Pose]) -> Bool {
   true
 }
 
+// Routes are measured in lanes. An arc is shorter than a straight lane, but counts the same.
 pub fn shortest_route(maze: Maze) -> List<Pose>? { breadth_first(maze, pose => maze.moves(pose)) }
 
 // The shortest way for a driver who ignores the turning rule, and takes any lane at a junction.
@@ -51,6 +52,40 @@ fn breadth_first(maze: Maze, moves: fn(Pose) -> List<Pose>) -> List<Pose>? {
   }
 
   route.reversed()
+}
+
+// Whether there's no getting to the finish by fewer lanes than this.
+pub fn needs_at_least(maze: Maze, lanes: Size) -> Bool {
+  claim if result {
+    every route: [Pose] {
+      if is_route(maze, route) { route.size - 1 >= lanes }
+    }
+  }
+
+  // Everywhere that a tractor can be after exactly `driven` lanes.
+  var poses = Set.of([maze.start])
+  for driven in 0..lanes {
+    invariant every route: [Pose] {
+      if is_route(maze, route) { driven < route.size and poses.has(route[driven]) }
+    }
+
+    if poses.has(maze.finish) { return false }
+    poses = one_lane_on(maze, poses)
+  }
+
+  true
+}
+
+fn one_lane_on(maze: Maze, poses: Set<Pose>) -> Set<Pose> {
+  claim every from in poses {
+    every to: Pose {
+      if can_drive(maze, from, to) { result.has(to) }
+    }
+  }
+
+  var next = Set<Pose>()
+  for pose in poses { next.extend(maze.moves(pose)) }
+  next
 }
 
 // Whether there's no getting to the finish without being at this gate, facing this way.

@@ -46,3 +46,8 @@ test "the balloon's stem is unavoidable both ways, but its rim can be driven eit
   expect is_unavoidable(balloon, each(balloon.start, stem, stem.reversed(), balloon.finish))
   expect not is_unavoidable(balloon, each(rim, rim.reversed(), balloon.start.reversed()))
 }
+
+test "the balloon needs its 12 lanes, and no more" {
+  lanes = each(0..=30)
+  expect needs_at_least(maze_along(round_the_balloon), lanes) == (lanes <= 12)
+}
