@@ -3,7 +3,8 @@
 ## Open questions about the spec
 - **Which route "ignores the turning rule"?** It's taken to be the shortest way from the tractor to
   the shop for a driver who may turn sharply at junctions, but who still keeps to the lanes at
-  overpasses. Where several tie, none of them may be legal.
+  overpasses. Where several tie, none of them may be legal. It makes no difference whether
+  "shortest" counts lanes or distance: the rule holds for both.
 - **When does a route "need a loop to turn around"?** It's taken to mean that there's one stretch of
   lane that every legal route, and not just the key, drives in both directions.
 - **How large or hard is a maze?** The spec gives no sizes, so there are four levels, each of which

@@ -72,11 +72,14 @@ spec fn is_careless_route(maze: Maze, route: [Pose]) -> Bool {
 }
 
 // Ignoring the turning rule beats every legal route. So the shortest way to the shop, or any that
-// ties with it, is never legal.
+// ties with it, is never legal. It wins just by leaving lanes out, so that's true by distance too.
 pub proof fn shortcut_is_never_legal(puzzle: Puzzle, route: [Pose]) {
   require is_route(puzzle.maze, route)
 
   claim has_shorter_careless_route(puzzle.maze, route.size)
+  claim any out in 0..route.size {
+    any back in 0..route.size { can_skip(puzzle.maze, route, out, back) }
+  }
 
   if route.find(puzzle.two_way_gate) is some(out)
       and route.find_where(pose => is_reverse(puzzle.two_way_gate, pose)) is some(back) {
@@ -88,10 +91,18 @@ spec fn has_shorter_careless_route(maze: Maze, size: Int) -> Bool {
   any shorter: [Pose] { is_careless_route(maze, shorter) and shorter.size < size }
 }
 
+// The route comes back to the same gate, and a careless driver can leave out all that's in between.
+spec fn can_skip(maze: Maze, route: [Pose], out: Int, back: Int) -> Bool {
+  0 <= out < back < route.size
+    and is_reverse(route[out], route[back])
+    and is_careless_route(maze, route[..out + 1] + route[back + 1..])
+}
+
 proof fn skipping_the_loop_is_shorter(maze: Maze, route: [Pose], out: Int, back: Int) {
   require is_route(maze, route), 0 <= out < back < route.size, is_reverse(route[out], route[back])
 
   claim has_shorter_careless_route(maze, route.size)
+  claim can_skip(maze, route, out, back)
 
   spec shorter = route[..out + 1] + route[back + 1..]
   prove is_careless_route(maze, shorter)
