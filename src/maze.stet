@@ -93,6 +93,15 @@ pub proof fn never_backs_out(maze: Maze, from: Pose, to: Pose) {
   claim to.heading.dx != -from.heading.dx or to.heading.dy != -from.heading.dy
 }
 
+// At an overpass, a tractor leaves by the bridge if and only if it came in by the bridge.
+pub proof fn never_jumps_lanes(maze: Maze, from: Pose, to: Pose) {
+  require can_drive(maze, from, to)
+
+  claim if maze.tile(from.cell).bridge() is some(bridge) {
+    bridge.touches(from.entry()) == bridge.touches(to.heading)
+  }
+}
+
 // No lane turns the tractor by more than a sixth of a circle.
 pub spec fn has_no_hairpin(maze: Maze) -> Bool {
   every from: Pose {
