@@ -60,4 +60,7 @@ test "a survey agrees with the plain searches" (seed: u32) {
   expect survey.reached_gates
     == gate_count(graph.reachable([maze.start], pose => maze.moves(pose)).keys())
   expect survey.open_gates == gate_count(open)
+
+  // The survey counts gates and the judge looks at lanes, but they have to refuse the same mazes.
+  expect routes.reaches_every_lane(maze) == (survey.reached_gates == survey.open_gates)
 }
