@@ -171,10 +171,7 @@ pub fn Maze.is_joined_up(self) -> Bool {
   claim if result { has_no_dead_end(self) }
   claim if result { has_no_crowded_junction(self) }
 
-  cells = @field.cells()
-  for at, cell in cells {
-    invariant every done in cells[..at] { is_cell_joined(self, done) }
-
+  for cell in @field.cells() {
     if not @is_joined_up_around(cell) { return false }
   }
 
@@ -192,9 +189,7 @@ fn Maze.is_joined_up_at(self, cell: Cell, side: Direction) -> Bool {
   claim if result { is_side_joined(self, cell, side) }
 
   gate = cell.exit(side)
-  moves = @moves(gate)
-  prove if moves.size > 0 { can_drive(self, gate, moves[0]) }
-  has_way_on = gate == @finish or gate.reversed() == @start or moves.size > 0
+  has_way_on = gate == @finish or gate.reversed() == @start or @moves(gate).size > 0
   has_way_on and @lanes_at(gate) <= 3
 }
 
