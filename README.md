@@ -32,27 +32,45 @@ search.stet). A judge then accepts or rejects the maze (routes.stet and puzzle.s
 that it accepts is put on a page (sheet.stet, drawing.stet, curves.stet and scenery.stet).
 
 ## What's proved and what's tested
-The proofs are about the maze's plan of lanes, and not about its picture.
+The proofs are about the maze's plan of lanes, and not about its picture. They say what's true of
+any maze that the judge accepts, and not that it ever accepts one.
 
-**Proved**
+**Proved of every move**
 - The moves that the program allows are exactly those along one lane that starts straight ahead of
-  the tractor. None of them backs out the way it came.
-- In any maze that the judge accepts, there's a spot that every legal route passes in both
-  directions, so nobody gets through without turning around.
-- In any such maze, every legal route is longer than some route that ignores the turning rule. So
-  the shortest way to the shop is never legal.
+  the tractor. None of them backs out the way it came, or changes lanes at an overpass.
 
-**Checked on every run**
-- The key goes from the tractor to the shop by legal moves alone, so it never changes lanes at an
-  overpass. The check is proved to be exact, and the judge can't skip it.
-- There are no dead ends or four-way junctions, and each level has the loops and forks in the table.
-  These checks are themselves only tested.
+**Proved of every maze that the judge accepts**
+- There's a spot that every legal route passes in both directions, so nobody gets through without
+  turning around.
+- A driver who ignores the turning rule can take any legal route and leave out a stretch of it. So
+  the shortest way to the shop is never legal, whether it's measured in lanes or by distance.
 
-**Only tested**
-- Each junction permits exactly the turns that flow smoothly in its drawing, and lanes only touch at
-  a junction or a bridge. This is tried for everything that a cell can hold.
-- The drawn key is one smooth line that stays on its lanes, goes over and under the right bridges,
-  has its arrows pointing forward, and has as few lanes as any route. The tests read a page of each
-  level back, and solve it by its shapes alone.
-- The search finds a maze, and a seed always gives the same one. It has no time limit, and tries
-  again until it succeeds.
+**Checked on every run, by checks that are proved to let nothing wrong through**
+
+The judge can't skip any of these. A maze that fails one is thrown away, and a key that failed one
+would stop the program.
+- The key goes from the tractor to the shop by legal moves alone, and no legal route has fewer lanes.
+- There are no dead ends: the tractor can always drive on, until it's at the shop or back in its yard.
+- No more than three lanes meet at a junction, counting the driveways.
+- The tractor can drive onto every lane, from one end or the other.
+- There are no hairpins: no lane turns by more than a sixth of a circle.
+
+**Checked on every run, by a count that's only tested**
+- Each level has the loops and forks in the table above. The tests keep their own copy of its
+  numbers, and count again from the picture on a page of each level.
+
+**Only tested, by reading the SVG back and going by its shapes**
+- For everything that a cell can hold: each junction permits exactly the turns that flow smoothly in
+  its drawing, and lanes only touch at a junction or a bridge.
+- For every lane that the search could lay, at each level: it only touches the driveways and other
+  cells' lanes where it joins them, it's on the meadow, and it isn't hidden by the tractor, the word
+  START or the shop. The size of the lettering is an estimate, since fonts differ. That the search
+  lays no other lanes is tested on some seeds.
+- For a page of each level: each crossing has one bridge, and no tree or other prop hides a lane. The
+  key is one smooth line of the fewest lanes, which keeps to the left, goes over and under the right
+  bridges, and is blue just where it comes back. Its red and its blue arrows all point forward.
+- For one page: the order and the colors of the layers.
+
+**Only tested, by running the search**
+- It finds a maze. It has no time limit, and tries again until it succeeds.
+- A seed always gives the same maze and key. test/pins.sh pins two or three seeds at each level.

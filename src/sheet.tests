@@ -185,7 +185,7 @@ fn expect_only_possible_lanes(svg: Str, field: Field) {
   expect lanes[2..].all(lane => possible.has(lane))
 }
 
-test "at every level, the picture needs a loop, and the key is the shortest smooth way through it" {
+test "at every level, the picture needs a loop, and the key is a smooth way of the fewest lanes" {
   set_time_limit(300s)
   level = each(Level.all)
   puzzle = find_puzzle(level, 2)
