@@ -26,6 +26,7 @@
 - The tractor can reach every lane, in at least one direction.
 - There are no hairpins: a lane is either straight, or an arc of the one wide radius.
 - A seed is any whole number from 0 to 2^64 - 1. One that the program picks has at most six digits.
-- The maze is written before the key. If `--key` names the same file as `--out`, the maze is kept
-  and the command exits with 2.
+- The maze is written before the key. If `--key` leads to where the maze goes, whether that's
+  `--out` or standard output, only the maze is written and the command exits with 2. It can't see
+  through a pipe, so this doesn't cover `--key a.svg | tee a.svg`.
 - The key's line keeps to the left of its lane, and is blue where it comes back along a lane.

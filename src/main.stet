@@ -21,19 +21,24 @@ const random_seeds = 1_000_000
 
 type KeyWouldReplaceMaze {}
 
+fn pages_share_a_file(options: Options) -> Bool {
+  key = options.key else return false
+  io.is_same_file(options.out?.path() else "/dev/stdout", key.path())
+}
+
 fn run(options: Options) {
   seed = options.seed else u64(Random.below(random_seeds))
   puzzle = search.find_puzzle(options.level, seed)
   caption = "Level: {options.level.name} · Seed: {seed}"
+
+  // Ask both before and after the save. A new file can't be compared until it's saved, and saving
+  // over an old one cuts it off from any redirection that led to it. A bad path for the key is
+  // reported the second time, so that it doesn't cost the maze.
+  was_shared = pages_share_a_file(options) catch _ { false }
   io.save_or_print(options.out?.path(), add => add(sheet.maze_sheet(puzzle, caption)))
+  if was_shared or pages_share_a_file(options) { fail KeyWouldReplaceMaze {} }
 
   key = options.key else return
-
-  // Two names can only be compared once the file exists, so this has to follow the first save.
-  if options.out is some(out) and io.is_same_file(out.path(), key.path()) {
-    fail KeyWouldReplaceMaze {}
-  }
-
   io.save_or_print(key.path(), add => add(sheet.key_sheet(puzzle, caption)))
 }
 
@@ -43,7 +48,7 @@ fn main() -> u8 {
     return match e {
       io.Error(reason) => io.report(1, "tractor-maze: {reason}")
       KeyWouldReplaceMaze(_) =>
-        io.report(2, "tractor-maze: --key and --out are the same file, so only the maze was saved")
+        io.report(2, "tractor-maze: --key is the maze's own file, so only the maze was saved")
     }
   }
 

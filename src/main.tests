@@ -38,7 +38,7 @@ test "the key never replaces the maze" with scenarios {
   with_tool(() => {
     expect run_command("-l easy -s 3 --out a.svg --key ./a.svg") == CommandResult {
       exit_code: 2,
-      stderr: "tractor-maze: --key and --out are the same file, so only the maze was saved\n",
+      stderr: "tractor-maze: --key is the maze's own file, so only the maze was saved\n",
     }
 
     expect read_file("a.svg") == run_command("-l easy -s 3").stdout

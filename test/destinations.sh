@@ -53,3 +53,10 @@ for maze_way in default name link stdout fd3; do
 done
 
 test "$failures" = 0
+
+# The maze is saved even if the key's path can't be looked up.
+ln -s circular circular
+code=0
+make_maze --key circular > m.svg 2> errors || code=$?
+test "$code" = 1
+cmp m.svg maze.expected
