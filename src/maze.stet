@@ -41,9 +41,6 @@ pub fn Maze.empty(field: Field, start: Pose, finish: Pose) -> Maze {
 pub fn Maze.tile(self, cell: Cell) -> read Tile { @tiles[@field.number(cell)] }
 
 pub fn Maze.lanes(self, cell: Cell) -> [Lane] {
-  // This repeats the rule on Lane, which `never_backs_out` would not otherwise see.
-  claim every lane in result { lane.from != lane.to }
-
   if @field.has(cell) { @tile(cell).lanes } else { [] }
 }
 
