@@ -9,6 +9,12 @@
   lane that every legal route, and not just the key, drives in both directions.
 - **How large or hard is a maze?** The spec gives no sizes, so there are four levels, each of which
   fits a sheet of A4.
+- **Should the page say what to do when you're stuck?** A wrong turning can lead back to the yard,
+  or into tracks that go round forever with no way out. About 3 in 10 easy mazes have such tracks,
+  and 9 in 10 fiendish ones. The page doesn't say to start again. It could, or the search could
+  refuse those tracks, which would give seeds other mazes.
+- **Is A4 the only paper?** It's taken to be. On US Letter, Chromium spills the foot of the page
+  onto a second sheet. The page could shrink to fit any paper instead.
 
 ## Rules that must always hold
 1. Every maze can be solved, and its key leads from the tractor to the farm shop.

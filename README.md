@@ -23,7 +23,8 @@ longer than an arc, so another route may be a little shorter by distance.
 | hard | 3 or more | 14 or more | 1 s |
 | fiendish | 4 or more | 20 or more | 3 s, and sometimes 15 |
 
-It exits with 1 if a picture can't be written, and with 2 for a wrong command line.
+It exits with 1 if a picture can't be written, and with 2 for a wrong command line, which includes
+sending the key to the same file as the maze.
 
 ## How it works
 Lanes are laid in the cells of a hidden honeycomb, so they always join smoothly (src/grid.stet,
@@ -74,3 +75,6 @@ would stop the program.
 **Only tested, by running the search**
 - It finds a maze. It has no time limit, and tries again until it succeeds.
 - A seed always gives the same maze and key. test/pins.sh pins two or three seeds at each level.
+
+**Only tested, by running the command**
+- The key never replaces the maze, whether their files are named, linked to or redirected to.
