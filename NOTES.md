@@ -1,33 +1,36 @@
 # Notes
 
 ## Open questions about the spec
-- **Which route "ignores the turning rule"?** It's taken to be the shortest way from the tractor to
-  the shop for a driver who may turn sharply at junctions, but who still keeps to the lanes at
-  overpasses. Where several tie, none of them may be legal. It makes no difference whether
-  "shortest" counts lanes or distance: the rule holds for both.
-- **When does a route "need a loop to turn around"?** It's taken to mean that there's one stretch of
-  lane that every legal route, and not just the key, drives in both directions.
-- **How large or hard is a maze?** The spec gives no sizes, so there are four levels, each of which
-  fits a sheet of A4.
-- **Should the page say what to do when you're stuck?** A wrong turning can lead back to the yard,
-  or into tracks that go round forever with no way out. About 3 in 10 easy mazes have such tracks,
-  and 9 in 10 fiendish ones. The page doesn't say to start again. It could, or the search could
-  refuse those tracks, which would give seeds other mazes.
-- **Is A4 the only paper?** It's taken to be. On US Letter, Chromium spills the foot of the page
-  onto a second sheet. The page could shrink to fit any paper instead.
+There are none.
 
 ## Rules that must always hold
 1. Every maze can be solved, and its key leads from the tractor to the farm shop.
 2. The key only drives forward through smooth turns. It never reverses or takes a sharp corner.
 3. The key never jumps between lanes at an overpass.
 4. Every junction permits exactly the turns that its drawing suggests.
-5. Nobody can reach the shop without using a loop to turn around.
-6. The route that ignores the turning rule is never legal.
-7. The same level and seed give the same maze, so a lost key can be made again.
+5. Nobody can reach the shop without using a loop to turn around: there's one stretch of lane that
+   every legal route, and not just the key, drives in both directions.
+6. The route that ignores the turning rule is never legal. That's the shortest way to the shop, in
+   lanes or by distance, for a driver who may turn sharply at junctions but keeps to the lanes at
+   overpasses. Where several tie, none of them is legal.
+7. A level and seed always give the same tracks, bridges, scenery and route, so a lost key can be
+   made again, even for a page that an earlier version printed.
+8. Every maze's page tells a stuck child what to do, and nothing on it hides those words or is
+   hidden by them.
+9. A whole page, with its level and seed, prints on one sheet of A4 or US Letter.
 
 ## Other rules
+- There are four levels: easy, medium, hard and fiendish. Each fits one page.
+- The key is measured in lanes, and not by distance.
 - There are no dead ends: every lane carries on at both ends, apart from the two driveways. A wrong
-  turning can still lead into tracks with no way to the shop, and the player then starts again.
+  turning can still lead back to START, or into tracks that go round forever, as part of the puzzle.
+- Every maze's page has this line once, as text, and no key's page has it: "Stuck, or going round in
+  circles? Lift your pencil and begin again at START."
+- That line is at least as large and as dark as the words under the small pictures. It's on the
+  white, at least 10 mm from every edge, and clear of the meadow, the pictures and all other words.
+- The maze is the same size and in the same place on the key's page as on its own.
+- A page is 210 by 297 mm, on screen and on A4, where the browser adds no margins of its own. On US
+  Letter it shrinks evenly to fit and is centered.
 - A junction always has three lanes, so that it can't be mistaken for an overpass.
 - The tractor can reach every lane, in at least one direction.
 - There are no hairpins: a lane is either straight, or an arc of the one wide radius.
