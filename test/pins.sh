@@ -31,3 +31,21 @@ pin fiendish 2 "53112556 29552"
 # It throws away one with too few forks, and one with a lane that can't be reached.
 pin easy 47 "524098453 5614"
 pin hard 12 "3797888011 17770"
+
+# Prints the group that holds the maze and its scenery, with its place and its scale.
+meadow() { awk '/^<g /{ depth++ } depth { print } /^<\/g>/ && !--depth { exit }' "$1"; }
+
+# These sums cover all that's drawn on the meadow, on both pages.
+pin_meadow() {
+  "$PROGRAM" --level "$1" --seed "$2" --out maze.svg --key key.svg
+  sum=$({ meadow maze.svg; meadow key.svg; } | cksum)
+  if [ "$sum" != "$3" ]; then
+    echo "the meadow of --level $1 --seed $2 has changed: its sum was $3, and is $sum" >&2
+    exit 1
+  fi
+}
+
+pin_meadow easy 3 "2930115158 34935"
+pin_meadow medium 2 "1070407786 62895"
+pin_meadow hard 7 "69817351 103445"
+pin_meadow fiendish 0 "3010600462 137256"
