@@ -34,6 +34,36 @@ test "--key saves the same maze with its route, which the maze's own page doesn'
   })
 }
 
+const advice = "Stuck, or going round in circles? Lift your pencil and begin again at START."
+
+test "a maze's page tells a stuck child what to do, once, and its key doesn't" with scenarios {
+  set_time_limit(120s)
+  arguments = each(
+    "--level easy --seed 3 --out maze.svg --key key.svg",
+    "--level easy --seed 1 --out maze.svg",
+    "--seed 2 --out maze.svg --key key.svg",
+    "--level hard --seed 7 --out maze.svg --key key.svg",
+  )
+  with_tool(() => {
+    expect run_command(arguments) == CommandResult {}
+    maze = read_file("maze.svg") else panic("the maze was saved")
+    expect maze.count(advice) == 1 and maze.contains(">{advice}</text>")
+    if arguments.contains("--key") {
+      key = read_file("key.svg") else panic("the key was saved")
+      expect not key.contains("Stuck")
+    }
+  })
+}
+
+test "a file that's named for both pages holds just the maze, with its advice" with scenarios {
+  with_tool(() => {
+    result = run_command("--level easy --seed 3 --out both.svg --key both.svg")
+    expect result.exit_code == 2 and result.stdout == "" and result.stderr.contains("--key")
+    saved = read_file("both.svg") else panic("the maze was saved")
+    expect saved.count(advice) == 1 and not saved.contains("id=\"key")
+  })
+}
+
 test "the key never replaces the maze" with scenarios {
   with_tool(() => {
     expect run_command("-l easy -s 3 --out a.svg --key ./a.svg") == CommandResult {

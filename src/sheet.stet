@@ -26,14 +26,14 @@ fn fit(field: Field) -> Text {
   "translate({curves.coordinates(origin)}) scale({scale.to_fixed(4)})"
 }
 
-fn page(maze: Maze, subtitle: Str, caption: Str, tracks: Html) -> Text {
+fn page(maze: Maze, subtitle: Str, advice: Html, caption: Str, tracks: Html) -> Text {
   svg: Html = """
     <svg xmlns="http://www.w3.org/2000/svg" width="210mm" height="297mm" viewBox="0 0 2100 2970" font-family="Verdana, 'DejaVu Sans', sans-serif" text-anchor="middle" fill="#3b2a17">
     <title>The Tractor Can't Reverse</title>
     <rect width="2100" height="2970" fill="white"/>
-    <text x="1050" y="215" font-size="112" font-weight="bold" fill="#b5301f">The Tractor Can't Reverse</text>
-    <text x="1050" y="310" font-size="42">{subtitle}</text>
-    <rect x="{meadow_corner.x}" y="{meadow_corner.y}" width="{meadow_size.x}" height="{meadow_size.y}" rx="60" fill="#c4e09b"/>
+    <text x="1050" y="185" font-size="112" font-weight="bold" fill="#b5301f">The Tractor Can't Reverse</text>
+    <text x="1050" y="262" font-size="42">{subtitle}</text>
+    {advice}<rect x="{meadow_corner.x}" y="{meadow_corner.y}" width="{meadow_size.x}" height="{meadow_size.y}" rx="60" fill="#c4e09b"/>
     <g transform="{fit(maze.field)}">
     {tracks}{scenery(maze)}</g>
     {rules}<text x="1050" y="2895" font-size="30" fill="#75675a">{caption}</text>
@@ -45,10 +45,14 @@ fn page(maze: Maze, subtitle: Str, caption: Str, tracks: Html) -> Text {
 
 pub fn maze_sheet(puzzle: Puzzle, caption: Str) -> Text {
   subtitle = "Drive to the farm shop, forward all the way. You'll need a loop to turn around!"
-  page(puzzle.maze, subtitle, caption, drawing.tracks(puzzle.maze))
+  advice: Html = """
+    <text x="1050" y="328" font-size="36">Stuck, or going round in circles? Lift your pencil and begin again at START.</text>
+
+    """
+  page(puzzle.maze, subtitle, advice, caption, drawing.tracks(puzzle.maze))
 }
 
 pub fn key_sheet(puzzle: Puzzle, caption: Str) -> Text {
   subtitle = "The key: follow the arrows. Blue is where you drive back along a lane you've used."
-  page(puzzle.maze, subtitle, caption, drawing.tracks_with_key(puzzle))
+  page(puzzle.maze, subtitle, advice: "", caption, drawing.tracks_with_key(puzzle))
 }

@@ -260,7 +260,7 @@ test "the key is red and its returns are blue, and nothing changes its look on a
 test "whatever the seed, the lanes, the tractor and the shop are on the meadow, and nearly fill it" {
   field = each(Level.all).field()
   maze = first_track(field)
-  svg = page(maze, "", "", drawing.tracks(maze))
+  svg = page(maze, "", "", "", drawing.tracks(maze))
   scene = measure(svg)
   lanes = driveways(field) + field.cells().flat_map(cell => possible_lanes(field, cell))
   tracks = around(lanes.flat_map(lane => lane.points)).grown(width(svg, "walls") / 2.0)
