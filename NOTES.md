@@ -30,7 +30,7 @@ There are none.
   white, at least 10 mm from every edge, and clear of the meadow, the pictures and all other words.
 - The maze is the same size and in the same place on the key's page as on its own.
 - A page is 210 by 297 mm, on screen and on A4, where the browser adds no margins of its own. On US
-  Letter it shrinks evenly to fit and is centered.
+  Letter it shrinks evenly to fit and is centered. On either, nothing is within 8 mm of an edge.
 - A junction always has three lanes, so that it can't be mistaken for an overpass.
 - The tractor can reach every lane, in at least one direction.
 - There are no hairpins: a lane is either straight, or an arc of the one wide radius.

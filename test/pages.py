@@ -1,8 +1,11 @@
 #!/usr/bin/env -S python3 -B
-"""Opens pages in Chromium, to measure them with real lettering. Lengths are in millimeters."""
+"""Opens pages in Chromium, to measure them on screen and in print. Lengths are in millimeters."""
+import base64
 import os
+import re
 import shutil
 import subprocess
+import zlib
 from pathlib import Path
 
 from chromium import Chromium
@@ -13,6 +16,7 @@ RULES = [
     "No sharp corners, no reversing.",
     "Keep to your lane at a bridge.",
 ]
+PAPERS = {"A4": (210, 297), "Letter": (215.9, 279.4)}
 CASES = [("easy", 3), ("easy", 1), ("medium", 2), ("hard", 7), ("fiendish", 2**64 - 1)]
 
 # Every shape on the page, from the bottom up. A box is [left, top, right, bottom], with its stroke.
@@ -52,7 +56,44 @@ def check_advice(paper, shapes):
         assert advice["size"] >= rule["size"] and advice["ink"] == rule["ink"], (advice, rule)
 
 
-def check_page(browser, file):
+def print_on_one_sheet(browser, width, height, settings):
+    """Returns the PDF's drawing commands."""
+    inches = {"paperWidth": width / 25.4, "paperHeight": height / 25.4}
+    pdf = base64.b64decode(browser.call("Page.printToPDF", **inches, **settings)["data"])
+    sheets = re.findall(rb"/Contents (\d+) 0 R", pdf)
+    assert len(sheets) == 1, f"{len(sheets)} sheets"
+    stream = re.search(rb"\n%s 0 obj.*?stream\n(.*?)\nendstream" % sheets[0], pdf, re.DOTALL)
+    return zlib.decompress(stream[1]).decode()
+
+
+def printed_boxes(drawing):
+    """Returns the box that the sheet is clipped to, and the one that the page's white fills."""
+    before, _ = drawing.split("\n0 0 2100 2970 re\n")
+
+    def operands(command):  # Chromium draws in 300ths of an inch.
+        words = re.findall(rf"(.*) {command}\n", before)[-1].split()
+        return [float(word) * 25.4 / 300 for word in words]
+
+    x, y, width, height = operands("re")
+    across, _, _, down, left, top = operands("cm")
+    return [x, y, x + width, y + height], [left, top, left + 2100 * across, top + 2970 * down]
+
+
+def check_print(drawing, width, height, shapes):
+    # Chromium rounds the paper to whole pixels, which are 0.26 mm.
+    clip, page = printed_boxes(drawing)
+    scale = height / 297
+    side = (width - 210 * scale) / 2
+    assert is_near(page, [side, 0, width - side, height], 0.26), page
+    assert margin(page, clip) >= -0.26, (page, clip)
+
+    # Each line of words is there, and nothing is so near the edge that a printer would miss it.
+    assert drawing.count("\nBT\n") == sum(1 for shape in shapes if shape["words"])
+    for shape in shapes:
+        assert margin(shape["box"], [0, 0, 210, 297]) * scale >= 8, shape
+
+
+def check_page(browser, file, caption):
     browser.open(file)
     paper, *shapes = browser.evaluate(SHAPES)
     assert is_near(paper["box"], [0, 0, 210, 297], 0.01), paper
@@ -60,6 +101,13 @@ def check_page(browser, file):
         check_advice(paper, shapes)
     else:
         assert not any("Stuck" in shape["words"] for shape in shapes)
+
+    # The print dialog asks for headers and footers unless they're turned off.
+    assert any(shape["words"] == caption for shape in shapes)
+    for name, size in PAPERS.items():
+        for settings in [{}, {"displayHeaderFooter": True}]:
+            print(f"  on {name} with {settings}", flush=True)
+            check_print(print_on_one_sheet(browser, *size, settings), *size, shapes)
 
 
 def main():
@@ -73,7 +121,7 @@ def main():
             subprocess.run([os.environ["PROGRAM"], *options.split()], check=True)
             for file in ["maze.svg", "key.svg"]:
                 print(f"{file} of {level} {seed}", flush=True)
-                check_page(browser, file)
+                check_page(browser, file, f"Level: {level} · Seed: {seed}")
 
 
 main()
