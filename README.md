@@ -2,7 +2,8 @@
 
 Makes printable mazes of farm tracks that fork, merge and pass over each other. The tractor can't
 reverse or turn a sharp corner, so the way it arrives at a junction decides where it can go. The
-obvious way to the farm shop never works: it has to find a loop and turn around.
+obvious way to the farm shop never works: it has to find a loop and turn around. A wrong turning
+can lead into tracks that go round forever, so the maze's page tells a stuck child to begin again.
 
 ## Running it
 `stet build` writes the program to tmp/main.
@@ -22,6 +23,10 @@ longer than an arc, so another route may be a little shorter by distance.
 | medium | 2 or more | 9 or more | 0.3 s |
 | hard | 3 or more | 14 or more | 1 s |
 | fiendish | 4 or more | 20 or more | 3 s, and sometimes 15 |
+
+A page prints on one sheet with the browser's usual settings: at full size on A4, and centered at 94%
+on US Letter. Those two papers were tried, by printing to PDF in headless Chromium 156. Other papers
+and browsers aren't promised.
 
 It exits with 1 if a picture can't be written, and with 2 for a wrong command line, which includes
 sending the key to the same file as the maze.
@@ -74,7 +79,18 @@ would stop the program.
 
 **Only tested, by running the search**
 - It finds a maze. It has no time limit, and tries again until it succeeds.
-- A seed always gives the same maze and key. test/pins.sh pins two or three seeds at each level.
+- A seed always gives the same maze and key. test/pins.sh pins two or three seeds at each level,
+  and the scenery, size and place of one maze at each.
 
 **Only tested, by running the command**
 - The key never replaces the maze, whether their files are named, linked to or redirected to.
+- A maze's page has the line for a stuck child once, and its key doesn't have it.
+
+**Only tested, by opening a maze and a key of each level in Chromium**
+
+test/pages.py does this. It needs Python 3.10 or later, and is skipped if there's no `chromium`.
+- The line for a stuck child is as large and as dark as the words under the small pictures. It's at
+  least 10 mm from the page's edges, and 2 mm from everything else. That's in the font that's
+  installed: DejaVu Sans was tried, and Verdana wasn't.
+- A page is 210 by 297 mm on screen. It prints whole on one sheet of A4 or US Letter, centered and
+  not stretched, with nothing within 8 mm of the paper's edge.
