@@ -1,7 +1,9 @@
 # Notes
 
 ## Open questions about the spec
-There are none.
+- Should a page with a secret word tell a stuck child to rub out their letters? One who takes a wrong
+  turning can pick up decoys, or letters out of turn, before going back to START. The word only comes
+  out right if they begin it afresh too. For now, both lines are just as the owner worded them.
 
 ## Rules that must always hold
 1. Every maze can be solved, and its key leads from the tractor to the farm shop.
@@ -18,6 +20,11 @@ There are none.
 8. Every maze's page tells a stuck child what to do, and nothing on it hides those words or is
    hidden by them.
 9. A whole page, with its level and seed, prints on one sheet of A4 or US Letter.
+10. Whoever drives legally to the shop, by any route, collects exactly the secret word, in order. A
+    sign is collected the first time it's driven over, in either direction.
+11. The shortest way that ignores the turning rule never collects the whole word. Here it's counted
+    in lanes, and each way that ties misses one of the word's signs.
+12. A word never changes the maze, or hides a junction or a bridge.
 
 ## Other rules
 - There are four levels: easy, medium, hard and fiendish. Each fits one page.
@@ -39,3 +46,20 @@ There are none.
   `--out` or standard output, only the maze is written and the command exits with 2. It can't see
   through a pipe, so this doesn't cover `--key a.svg | tee a.svg`.
 - The key's line keeps to the left of its lane, and is blue where it comes back along a lane.
+- Without `--word`, both pages are byte for byte what they were before there was such an option.
+- A level, seed and word always give the same signs, whichever case the word is typed in.
+- Each letter of the word has one sign. They're spread along the key as evenly as the maze allows, and
+  it collects the last on a lane that's wholly in its second half, counted in lanes.
+- There are as many decoys as letters, or as many as there's room for. They look like the other
+  signs, show letters that aren't in the word, and stand only where no legal route to the shop goes.
+  Common letters are likelier than rare ones, and they can repeat, as a word's do.
+- A sign is a disc 5 mm across on its lane, one to a lane at most, and never on a driveway. A lane has
+  room for one if it would touch no other lane, bridge, scenery or sign. Its letter is upright text,
+  as large and as dark as the words under the small pictures.
+- With a word, both pages have a row of boxes under the meadow, one for each letter and at least 8 mm
+  square, and this line: "Pick up each letter the first time you drive over it. What's the secret
+  word?" The maze shrinks by less than a tenth to make room.
+- The boxes are empty on the maze's page, and nothing else there gives the word away, not even the
+  order of the signs in its file. So a lost key can only be made again by someone who knows the word.
+- The key's page has the word in its boxes, and the same signs. They cover its line, but no arrow.
+- Of seeds 1 to 100, at least 85 easy mazes take six letters, and at least 95 medium ones take ten.
