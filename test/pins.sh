@@ -32,20 +32,17 @@ pin fiendish 2 "53112556 29552"
 pin easy 47 "524098453 5614"
 pin hard 12 "3797888011 17770"
 
-# Prints the group that holds the maze and its scenery, with its place and its scale.
-meadow() { awk '/^<g /{ depth++ } depth { print } /^<\/g>/ && !--depth { exit }' "$1"; }
-
-# These sums cover all that's drawn on the meadow, on both pages.
-pin_meadow() {
+# These sums cover every byte of both pages.
+pin_pages() {
   "$PROGRAM" --level "$1" --seed "$2" --out maze.svg --key key.svg
-  sum=$({ meadow maze.svg; meadow key.svg; } | cksum)
+  sum=$(cat maze.svg key.svg | cksum)
   if [ "$sum" != "$3" ]; then
-    echo "the meadow of --level $1 --seed $2 has changed: its sum was $3, and is $sum" >&2
+    echo "a page of --level $1 --seed $2 has changed: the sum was $3, and is $sum" >&2
     exit 1
   fi
 }
 
-pin_meadow easy 3 "2930115158 34935"
-pin_meadow medium 2 "1070407786 62895"
-pin_meadow hard 7 "69817351 103445"
-pin_meadow fiendish 0 "3010600462 137256"
+pin_pages easy 3 "3522978169 40194"
+pin_pages medium 2 "1114523085 68158"
+pin_pages hard 7 "1052034427 108704"
+pin_pages fiendish 0 "3978960752 142523"
