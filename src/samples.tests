@@ -1,6 +1,8 @@
 // Small mazes made by hand, for the tests of several modules.
 import ./grid { Cell, Direction, Pose }
 import ./maze { Field, Maze }
+import ./signs { Sign, Site }
+import ./tiles { Lane }
 
 pub fn pose(x: Int, y: Int, heading: Direction) -> Pose { Pose { cell: Cell { x, y }, heading } }
 
@@ -31,6 +33,20 @@ pub fn maze_along(compass_points: Str) -> Maze {
   var maze = Maze.empty(Field { columns: 7, rows: 5 }, start, route[route.size - 1])
   maze.lay_track(start, headings(compass_points))
   maze
+}
+
+// Signs for the lanes of `maze_along`, with a letter for each lane in turn, or a dot for no sign.
+pub fn signs_along(compass_points: Str, letters: Str) -> List<Sign> {
+  route = drive(pose(0, 2, :east), compass_points)
+  var placed = List<Sign>()
+  for at, letter in letters.char_list() {
+    lane = Lane { from: route[at].entry(), to: route[at + 1].heading }
+    if letter != '.' {
+      placed.push(Sign { site: Site { cell: route[at].cell, lane }, letter })
+    }
+  }
+
+  placed
 }
 
 // The turning for the shop faces the wrong way, so the tractor has to go round the balloon first.
