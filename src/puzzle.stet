@@ -1,7 +1,7 @@
 // The judge. Only a maze that passes it becomes a Puzzle, and only a Puzzle can be drawn.
 import ./grid { Pose, is_reverse }
-import ./maze { Maze, can_drive, has_no_crowded_junction, has_no_dead_end, has_no_hairpin }
-import ./routes { has_no_unreachable_lane, is_route }
+import ./maze { Maze, has_no_crowded_junction, has_no_dead_end, has_no_hairpin }
+import ./routes { has_no_unreachable_lane, has_shorter_careless_route, is_careless_route, is_route }
 
 pub type Rejection =
   | not_joined_up
@@ -58,19 +58,6 @@ fn find_two_way_gate(maze: Maze, key: [Pose]) -> Pose? {
   none
 }
 
-// A step for a driver who ignores the turning rule, and will leave a gate on either side.
-spec fn can_cut(maze: Maze, from: Pose, to: Pose) -> Bool {
-  can_drive(maze, from, to)
-    or any back: Pose { is_reverse(from, back) and can_drive(maze, back, to) }
-}
-
-spec fn is_careless_route(maze: Maze, route: [Pose]) -> Bool {
-  route.size > 0
-    and route[0] == maze.start
-    and (route[route.size - 1] == maze.finish or is_reverse(route[route.size - 1], maze.finish))
-    and every at in 1..route.size { can_cut(maze, route[at - 1], route[at]) }
-}
-
 // Ignoring the turning rule beats every legal route. So the shortest way to the shop, or any that
 // ties with it, is never legal. It wins just by leaving lanes out, so that's true by distance too.
 pub proof fn shortcut_is_never_legal(puzzle: Puzzle, route: [Pose]) {
@@ -85,10 +72,6 @@ pub proof fn shortcut_is_never_legal(puzzle: Puzzle, route: [Pose]) {
       and route.find_where(pose => is_reverse(puzzle.two_way_gate, pose)) is some(back) {
     skipping_the_loop_is_shorter(puzzle.maze, route, min(out, back), max(out, back))
   }
-}
-
-spec fn has_shorter_careless_route(maze: Maze, size: Int) -> Bool {
-  any shorter: [Pose] { is_careless_route(maze, shorter) and shorter.size < size }
 }
 
 // The route comes back to the same gate, and a careless driver can leave out all that's in between.

@@ -24,10 +24,13 @@ spec fn is_at(cell: Cell, side: Direction, pose: Pose) -> Bool {
   leaves(cell, side, pose) or (pose.cell == cell and pose.heading == side.opposite())
 }
 
+// The poses of a driver who has just left the site's lane, by one end and by the other.
+pub fn Site.exits(self) -> [Pose; 2] { [@cell.exit(@lane.from), @cell.exit(@lane.to)] }
+
 pub fn Site.is_between(self, from: Pose, to: Pose) -> Bool {
   claim result == passes(self, from, to)
 
-  (one_end, other_end) = (@cell.exit(@lane.from), @cell.exit(@lane.to))
+  [one_end, other_end] = @exits()
   (to == other_end and (from == one_end or from == one_end.reversed()))
     or (to == one_end and (from == other_end or from == other_end.reversed()))
 }
