@@ -3,6 +3,7 @@ import ./grid { Cell, Direction, Pose }
 import ./maze { Field, Maze }
 import ./signs { Sign, Site }
 import ./tiles { Lane }
+import ./word { Word }
 
 pub fn pose(x: Int, y: Int, heading: Direction) -> Pose { Pose { cell: Cell { x, y }, heading } }
 
@@ -48,6 +49,8 @@ pub fn signs_along(compass_points: Str, letters: Str) -> List<Sign> {
 
   placed
 }
+
+pub fn secret(text: Str) -> Word { Word.read(text) else panic("not a word") }
 
 // The turning for the shop faces the wrong way, so the tractor has to go round the balloon first.
 //

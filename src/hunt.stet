@@ -1,0 +1,42 @@
+// The judge of a secret word's signs. Only signs that pass it become a Hunt, and can be drawn.
+import ./grid { Pose }
+import ./puzzle { Puzzle }
+import ./routes { is_route }
+import ./shortcuts { is_off_every_shortcut, is_shortcut, misses }
+import ./signs { Sign, always_collects, collect, collected }
+import ./word { Word }
+
+pub type Rejection = key_misspells_word | routes_disagree | shortcut_collects_word
+
+// `signs` holds the decoys too. Nothing marks them out, so a page can't draw them differently.
+pub type Hunt {
+  pub readonly puzzle: Puzzle,
+  pub readonly word: Word,
+  pub readonly signs: List<Sign>,
+}
+  claim every route: [Pose] {
+    if is_route(@puzzle.maze, route) { spells(collected(@signs, route), @word) }
+  }
+  claim every route: [Pose] {
+    if is_route(@puzzle.maze, route) { collected(@signs, route) == collected(@signs, @puzzle.key) }
+  }
+  claim every way: [Pose] {
+    if is_shortcut(@puzzle.maze, way) {
+      any sign in collected(@signs, @puzzle.key) { misses(sign.site, way) }
+    }
+  }
+
+spec fn spells(held: [Sign], word: Word) -> Bool { held.map(sign => sign.letter) == word.letters }
+
+pub fn judge(take puzzle: Puzzle, take word: Word, take signs: List<Sign>) -> Hunt {
+  claim if succeeds { result.puzzle == old puzzle and result.word == old word }
+
+  wanted = collect(signs, puzzle.key)
+  if wanted.map(sign => sign.letter) != word.letters { fail Rejection.key_misspells_word }
+  if not always_collects(puzzle.maze, signs, wanted) { fail Rejection.routes_disagree }
+  for sign in wanted {
+    if is_off_every_shortcut(puzzle.maze, sign.site) { return Hunt { puzzle, word, signs } }
+  }
+
+  fail Rejection.shortcut_collects_word
+}
