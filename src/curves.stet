@@ -50,6 +50,22 @@ pub fn Curve.point_at(self, distance: F64) -> Point {
   @start + (to_the_right(@angle) - to_the_right(@angle_at(distance))) * (1.0 / @curvature)
 }
 
+// How far a point is from the nearest part of the curve.
+pub fn Curve.distance_to(self, point: Point) -> F64 {
+  // These are measured from the middle, so that a point beyond an arc is given to its nearer end.
+  half = @length / 2.0
+  offset = point - @point_at(half)
+  heading = unit(@angle_at(half))
+  (ahead, right) = (heading.dot(offset), heading.cross(offset))
+  along = if @curvature == 0.0 {
+    ahead
+  } else {
+    (@curvature * ahead).atan2(1.0 - @curvature * right) / @curvature
+  }
+
+  (point - @point_at(half + along.clamp(-half, half))).length()
+}
+
 // The part of this length that's in the middle.
 pub fn Curve.middle(self, length: F64) -> Curve {
   skipped = (@length - length) / 2.0

@@ -16,6 +16,17 @@ test "a curve and its middle part have the same midpoint" {
   expect is_near(curve.middle(40.0).point_at(20.0), curve.point_at(curve.length / 2.0))
 }
 
+test "the distance to a curve is the least distance to a point on it" (x: i8, y: i8) {
+  curve = drive(
+    Pose { cell: Cell { x: 0, y: 0 }, heading: :south_east },
+    Direction.south_east.turned(each(-1..=1)),
+  )
+  point = vec2(F64(x), F64(y)) * 3.0
+  distances =
+    List.filled_by(201, step => (curve.point_at(curve.length * F64(step) / 200.0) - point).length())
+  expect distances.min() is some(least) and -0.001 < least - curve.distance_to(point) < 0.5
+}
+
 test "paths are lines and arcs" {
   from = Pose { cell: Cell { x: 2, y: 2 }, heading: :east }
   expect drive(from, :east).path() == "M 86.6 300.0 L 259.8 300.0"

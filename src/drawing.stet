@@ -7,6 +7,8 @@ import ./puzzle { Puzzle }
 // Lanes that don't meet come as close as 46 apart, center to center, which has to leave some grass.
 const lane_width = 32.0
 const edge_width = 3.0
+pub const width_with_edges = lane_width + 2.0 * edge_width
+pub const width_with_walls = lane_width + 14.0
 
 // This is long enough to span the lane below at the most slanted crossing.
 const bridge_length = 96.0
@@ -49,18 +51,25 @@ pub fn lane_curves(maze: Maze) -> List<Curve> {
 fn ground(maze: Maze) -> Html {
   lanes = lane_curves(maze)
   Html.join([
-    stroke("edges", lanes, dark_brown, lane_width + 2.0 * edge_width),
+    stroke("edges", lanes, dark_brown, width_with_edges),
     stroke("lanes", lanes, dirt, lane_width),
   ])
 }
 
+fn upper_lanes(maze: Maze) -> List<Curve> {
+  maze.field.cells()
+    .filter_map(cell => maze.tile(cell).bridge().map(lane => curves.of_lane(cell, lane)))
+}
+
+pub fn spans(maze: Maze) -> List<Curve> {
+  upper_lanes(maze).map(lane => lane.middle(bridge_length))
+}
+
 // A bridge is the middle of its lane drawn again, between walls that cut off the lane below.
 fn bridges(maze: Maze) -> Html {
-  lanes = maze.field.cells()
-    .filter_map(cell => maze.tile(cell).bridge().map(lane => curves.of_lane(cell, lane)))
-  spans = lanes.map(lane => lane.middle(bridge_length))
+  lanes = upper_lanes(maze)
   Html.join([
-    stroke("walls", spans, dark_brown, lane_width + 14.0, :butt),
+    stroke("walls", spans(maze), dark_brown, width_with_walls, :butt),
     stroke("decks", lanes.map(lane => lane.middle(bridge_length + 4.0)), dirt, lane_width, :butt),
   ])
 }

@@ -28,8 +28,12 @@ pub fn Bounds.overlaps(self, other: Bounds) -> Bool {
     and other.low.y < @high.y
 }
 
+pub fn Bounds.distance_to(self, point: Spot) -> F64 {
+  (point.max(@low).min(@high) - point).length()
+}
+
 pub fn Bounds.comes_within(self, gap: F64, lane: Stroke) -> Bool {
-  lane.points.any(point => (point.max(@low).min(@high) - point).length() < gap)
+  lane.points.any(point => @distance_to(point) < gap)
 }
 
 // Applies the value of a `transform` attribute.

@@ -12,8 +12,9 @@ const sheep: Html = embed "art/sheep.svg"
 const haystack: Html = embed "art/haystack.svg"
 const pond: Html = embed "art/pond.svg"
 
-// Each prop fits within 40 of its center. This adds half a lane and a strip of grass.
-const prop_clearance = 70.0
+// Each prop fits within this of its center. Its clearance adds half a lane and a strip of grass.
+pub const prop_radius = 40.0
+const prop_clearance = prop_radius + 30.0
 
 // Props are kept sparse, so that they don't distract from the lanes.
 const prop_spacing = 230.0
@@ -41,7 +42,7 @@ const rows_tried = 56
 const columns_tried = 48
 
 // Tries spots all over the field, and takes the roomiest first.
-fn prop_spots(maze: Maze) -> List<Point> {
+pub fn prop_spots(maze: Maze) -> List<Point> {
   lane_points = drawing.lane_curves(maze)
     .flat_map(lane => List.filled_by(9, eighths => lane.point_at(lane.length * F64(eighths) / 8.0)))
   var gaps = List<(Point, F64)>()

@@ -1,0 +1,67 @@
+// Finds where there's room for signs. Lengths are in the maze's own units.
+import ./curves { Curve, Point }
+import ./drawing
+import ./maze { Maze }
+import ./scenery
+import ./signs { Site }
+
+// The least that's left between a sign and anything else. Any more would rule out most forks.
+const least_gap = 2.0
+
+// How far along its lane a sign may stand. Where two are as roomy, it takes the earlier.
+const percents = [50, 45, 55, 40, 60, 35, 65, 30, 70, 25, 75]
+
+pub fn center(site: Site) -> Point {
+  lane = curves.of_lane(site.cell, site.lane)
+  lane.point_at(lane.length * F64(site.percent) / 100.0)
+}
+
+// Something that a sign mustn't hide: all that's within `reach` of a curve, or of a point.
+data Obstacle { curve: Curve, reach: F64 }
+
+fn disc(center: Point, radius: F64) -> Obstacle {
+  Obstacle { curve: Curve { start: center, angle: 0.0, length: 0.0 }, reach: radius }
+}
+
+fn Obstacle.distance_to(self, point: Point) -> F64 { @curve.distance_to(point) - @reach }
+
+// The tractor and the shop are left out, since no site comes near enough to them.
+fn obstacles(maze: Maze) -> List<Obstacle> {
+  drawing.lane_curves(maze).map(curve => Obstacle { curve, reach: drawing.width_with_edges / 2.0 })
+    + drawing.spans(maze).map(curve => Obstacle { curve, reach: drawing.width_with_walls / 2.0 })
+    + scenery.prop_spots(maze).map(spot => disc(spot, scenery.prop_radius))
+}
+
+// The roomiest site on each lane that has room for a sign of this radius. They could all be used at
+// once. A sign also keeps off the lanes that carry on from its own, and so off the key's arrows.
+pub fn sites(maze: Maze, radius: F64) -> List<Site> {
+  var found = List<Site>(), in_the_way = obstacles(maze)
+  for cell in maze.field.cells() {
+    for lane in maze.lanes(cell) {
+      own = curves.of_lane(cell, lane)
+      nearby = in_the_way.filter(obstacle => {
+        obstacle.curve != own
+          and obstacle.distance_to(curves.center(cell)) < curves.half_cell + 2.0 * radius
+      })
+
+      site = roomiest(percents.map(percent => Site { cell, lane, percent }), nearby, radius)
+        else continue
+      found.push(site)
+      in_the_way.push(disc(center(site), radius))
+    }
+  }
+
+  found
+}
+
+fn roomiest(choices: [Site], nearby: [Obstacle], radius: F64) -> Site? {
+  // Whole numbers keep the last digit of a sine from choosing between mirror images.
+  gaps = choices.map(site => {
+    point = center(site)
+    nearest = nearby.map(obstacle => obstacle.distance_to(point)).min() else F64.infinity()
+    (nearest - radius).floor()
+  })
+
+  best = try gaps.find_min_by(gap => -gap)
+  if gaps[best] >= least_gap { choices[best] } else { none }
+}

@@ -1,0 +1,49 @@
+import ./measuring
+import ./samples { maze_along, over_the_bridge, round_the_balloon, signs_along }
+import ./search { Level, find_puzzle }
+import ./tracing { strokes, width }
+
+// A # for each lane of this drive that has room for a sign, and a dot for each of the others.
+fn roomy_lanes(compass_points: Str, radius: F64) -> Text {
+  found = sites(maze_along(compass_points), radius)
+  signs_along(compass_points, "A".repeat(compass_points.words().count()))
+    .map(sign => {
+      exits = Set.of(sign.site.exits())
+      if found.any(site => Set.of(site.exits()) == exits) { "#" } else { "." }
+    })
+    .join("")
+}
+
+test "a sign stands in the middle of a lane that has nothing near it" {
+  expect sites(maze_along("E E E"), 18.0).map(site => site.percent) == [50, 50, 50]
+}
+
+test "a fork off a straight has room for a small sign, and one of two arcs for a large one too" {
+  expect roomy_lanes(round_the_balloon, 18.0) == "############"
+  expect roomy_lanes(round_the_balloon, 33.0) == "#.#######.#."
+}
+
+test "there's no room on a bridge or under it" {
+  expect roomy_lanes(over_the_bridge, 18.0) == "#.#####."
+}
+
+test "signs on every site at once hide no other lane, no bridge, no scenery and no other sign" {
+  set_time_limit(120s)
+  maze = find_puzzle(each(Level.easy, Level.medium), 1).maze
+  radius = each(17.0, 22.0, 27.0, 33.0)
+  svg = drawing.tracks(maze).into_text()
+  (lanes, walls) = (strokes(svg, "lanes"), strokes(svg, "walls"))
+  shapes = measuring.pictures(scenery.scenery(maze).text()).flat_map(picture => picture)
+  centers = sites(maze, radius).map(site => center(site))
+  expect centers.size > 10
+  for at, point in centers {
+    [own] = lanes.filter(lane => lane.distance_to(point) < radius + width(svg, "edges") / 2.0)
+      else panic("a sign touches just one lane")
+    expect own.distance_to(point) < 0.5 and not lanes[..2].has(own)
+    expect walls.all(wall => wall.distance_to(point) > radius + width(svg, "walls") / 2.0)
+    expect shapes.all(shape => shape.distance_to(point) > radius)
+    expect centers[..at].all(
+      other => (other - point).length() > 2.0 * radius and own.distance_to(other) > radius
+    )
+  }
+}
