@@ -1,0 +1,108 @@
+// Chooses the sites of a secret word's signs. It only proposes: hunt.judge has the last word.
+import graph
+import ./grid { Pose }
+import ./hunt { Hunt }
+import ./maze { Maze }
+import ./puzzle { Puzzle }
+import ./shortcuts { is_off_every_shortcut }
+import ./signs { Sign, Site }
+import ./word { Word }
+
+// Puts the word's signs on some of these sites, or returns none if it doesn't fit.
+pub fn hide(puzzle: Puzzle, word: Word, sites: [Site]) -> Hunt? {
+  chosen = try best_chain(puzzle, sites, word.letters.size)
+  signs = List.filled_by(chosen.size, at => Sign { site: chosen[at], letter: word.letters[at] })
+  hunt.judge(puzzle, word, signs) catch _ { panic("the signs were placed against the rules") }
+}
+
+// Every pose that leads to the shop. They're found by driving away from it, and turning each round.
+fn homeward_poses(maze: Maze) -> Set<Pose> {
+  Set.of(
+    graph.reachable([maze.finish.reversed()], pose => maze.moves(pose)).map(pose => pose.reversed())
+  )
+}
+
+// Whether a tractor can drive over the site from one of these poses, and go on to the shop.
+fn is_on_the_way(site: Site, from: Set<Pose>, homeward: Set<Pose>) -> Bool {
+  [one_end, other_end] = site.exits()
+  (from.has(one_end.reversed()) and homeward.has(other_end))
+    or (from.has(other_end.reversed()) and homeward.has(one_end))
+}
+
+// A site that every route drives over.
+data Stop {
+  site: Site,
+  step: Int,                // how many lanes the key drives before it first gets here
+  poses_before: Set<Pose>,  // everywhere that a tractor can be before it does
+  is_off_shortcuts: Bool,
+}
+
+fn find_stops(puzzle: Puzzle, sites: [Site]) -> List<Stop> {
+  (maze, key) = (puzzle.maze, puzzle.key)
+  var stops = List<Stop>()
+  for site in sites {
+    step = List.filled_by(key.size - 1, at => site.is_between(key[at], key[at + 1])).find(true)
+      else continue
+    poses_before = graph.reachable([maze.start], from => {
+      maze.moves(from).filter(to => not site.is_between(from, to))
+    })
+
+    if poses_before.has(maze.finish) { continue }
+    stops.push(Stop {
+      site,
+      step,
+      poses_before,
+      is_off_shortcuts: is_off_every_shortcut(maze, site),
+    })
+  }
+
+  stops.sorted_by(stop => stop.step)
+}
+
+// Stops that every route meets in the same order, by their places in the list. `unevenness` adds up
+// the squares of the gaps along the key, so it's least when they're all alike.
+data Chain { stops: List<Int>, unevenness: Int, is_off_shortcuts: Bool }
+
+// The most evenly spread sites that keep the rules, in the order that they're collected.
+fn best_chain(puzzle: Puzzle, sites: [Site], size: Int) -> List<Site>? {
+  stops = find_stops(puzzle, sites)
+  homeward = homeward_poses(puzzle.maze)
+  var chains = List.filled_by(stops.size, at => Chain {
+    stops: [at],
+    unevenness: (stops[at].step + 1).pow(2),
+    is_off_shortcuts: stops[at].is_off_shortcuts,
+  })
+
+  for _ in 1..size { chains = lengthened(chains, stops, homeward) }
+
+  lanes = puzzle.key.size - 1
+  finished =
+    chains.filter(chain => chain.is_off_shortcuts and 2 * stops[chain.last()].step >= lanes)
+  best = try finished.min_by(chain => chain.unevenness + (lanes - stops[chain.last()].step).pow(2))
+  best.stops.map(at => stops[at].site)
+}
+
+fn Chain.last(self) -> Int { @stops[@stops.size - 1] }
+
+// Adds one more stop in every way, and keeps the best of those that end alike.
+fn lengthened(chains: [Chain], stops: [Stop], homeward: Set<Pose>) -> List<Chain> {
+  var best = Map<(Int, Bool), Chain>()
+  for chain in chains {
+    last = stops[chain.last()]
+    for at in chain.last() + 1..stops.size {
+      next = stops[at]
+      if is_on_the_way(next.site, last.poses_before, homeward) { continue }
+      longer = Chain {
+        stops: chain.stops + [at],
+        unevenness: chain.unevenness + (next.step - last.step).pow(2),
+        is_off_shortcuts: chain.is_off_shortcuts or next.is_off_shortcuts,
+      }
+
+      ending = (at, longer.is_off_shortcuts)
+      if best.get(ending) is some(rival) and rival.unevenness <= longer.unevenness { continue }
+      best[ending] = longer
+    }
+  }
+
+  best.values()
+}
