@@ -1,5 +1,6 @@
 // Chooses the sites of a secret word's signs. It only proposes: hunt.judge has the last word.
 import graph
+import random { Rng }
 import ./grid { Pose }
 import ./hunt { Hunt }
 import ./maze { Maze }
@@ -8,11 +9,37 @@ import ./shortcuts { is_off_every_shortcut }
 import ./signs { Sign, Site }
 import ./word { Word }
 
-// Puts the word's signs on some of these sites, or returns none if it doesn't fit.
-pub fn hide(puzzle: Puzzle, word: Word, sites: [Site]) -> Hunt? {
+// Puts the word's signs and its decoys on some of these sites, or returns none if it doesn't fit.
+pub fn hide(puzzle: Puzzle, word: Word, sites: [Site], seed: u64) -> Hunt? {
   chosen = try best_chain(puzzle, sites, word.letters.size)
-  signs = List.filled_by(chosen.size, at => Sign { site: chosen[at], letter: word.letters[at] })
+  var rng = random.new(seed)
+  var signs = List.filled_by(chosen.size, at => Sign { site: chosen[at], letter: word.letters[at] })
+  signs.append(decoys(puzzle.maze, word, sites, edit rng))
+  scramble(edit signs, word, edit rng)
   hunt.judge(puzzle, word, signs) catch _ { panic("the signs were placed against the rules") }
+}
+
+// Letters are about as common here as in English, since a page of Qs and Zs would fool nobody.
+const letter_bag =
+  "AAAAAAAABBCCCDDDDEEEEEEEEEEFFGGGHHHIIIIIIJKLLLLMMMNNNNNNOOOOOOPPPQRRRRRRSSSSSSTTTTTTUUUVWWXYYZ"
+
+fn decoys(maze: Maze, word: Word, sites: [Site], edit rng: Rng) -> List<Sign> {
+  reached = graph.reachable([maze.start], pose => maze.moves(pose))
+  homeward = homeward_poses(maze)
+  spare = sites.filter(site => not is_on_the_way(site, reached, homeward))
+  letters = letter_bag.char_list().filter(letter => not word.letters.has(letter))
+  rng.sample(spare, min(word.letters.size, spare.size))
+    .map(site => Sign { site, letter: letters[rng.below(letters.size)] })
+}
+
+// The signs are drawn in this order, which anyone can see by copying the page's text.
+fn scramble(edit signs: [Sign], word: Word, edit rng: Rng) {
+  has_one_spelling = word.letters.all(letter => letter == word.letters[0])
+  loop {
+    rng.shuffle(edit signs)
+    shown = signs.map(sign => sign.letter).filter(letter => word.letters.has(letter))
+    if shown != word.letters or has_one_spelling { return }
+  }
 }
 
 // Every pose that leads to the shop. They're found by driving away from it, and turning each round.

@@ -1,4 +1,4 @@
-import ./samples { maze_along, round_the_balloon, secret, signs_along }
+import ./samples { headings, maze_along, round_the_balloon, secret, signs_along }
 import ./search { find_puzzle }
 import ./signs { collect }
 
@@ -9,7 +9,7 @@ fn balloon() -> Puzzle {
 // Hides a word on the balloon's lanes that are marked with a #, and returns what the key collects.
 fn hide_on(text: Str, marks: Str) -> List<Sign>? {
   sites = signs_along(round_the_balloon, marks).map(sign => sign.site)
-  placed = try hide(balloon(), secret(text), sites)
+  placed = try hide(balloon(), secret(text), sites, seed: 0)
   collect(placed.signs, placed.puzzle.key)
 }
 
@@ -32,10 +32,44 @@ test "one letter is off the shortcut, or the word doesn't fit" {
   expect hide_on("hen", "###........#") == signs_along(round_the_balloon, "H.E........N")
 }
 
+fn every_lane(maze: Maze) -> List<Site> {
+  maze.field.cells().flat_map(cell => maze.lanes(cell).map(lane => Site { cell, lane }))
+}
+
 test "easy seed 215 has seven lanes that every route meets in the same order" {
-  maze_215 = find_puzzle(:easy, 215)
-  maze = maze_215.maze
-  sites = maze.field.cells().flat_map(cell => maze.lanes(cell).map(lane => Site { cell, lane }))
-  expect hide(maze_215, secret("cabbage"), sites) is not none
-  expect hide(maze_215, secret("broccoli"), sites) is none
+  cramped = find_puzzle(:easy, 215)
+  expect hide(cramped, secret("cabbage"), every_lane(cramped.maze), 215) is not none
+  expect hide(cramped, secret("broccoli"), every_lane(cramped.maze), 215) is none
+}
+
+test "there's a decoy for each letter while there's room, and none shows a letter of the word" (
+  seed: u64,
+) {
+  maze = maze_along("E E")
+  word = secret("etaoin")
+  room = each(0, 1, 5, 6, 7)
+
+  // No route takes these lanes, since they aren't in the maze.
+  spare = signs_along("NE E E E E E SE", "#".repeat(room)).map(sign => sign.site)
+  var rng = random.new(seed)
+  found = decoys(maze, word, every_lane(maze) + spare, edit rng)
+  expect Set.of(found.map(sign => sign.site)).size == found.size and found.size == min(room, 6)
+  expect found.all(sign => spare.has(sign.site))
+  expect found.all(sign => sign.letter is 'A'..='Z' and not word.letters.has(sign.letter))
+}
+
+test "a decoy stands on a wrong turning, but not on a longer way to the shop" {
+  var maze = maze_along("E E E E")
+  maze.lay_track(maze.start, headings("NE E E SE E"))
+  maze.lay_track(maze.start, headings("E SE E"))
+  var rng = random.new(0)
+  found = decoys(maze, secret("strawberry"), every_lane(maze), edit rng)
+  expect Set.of(found.map(sign => sign.site))
+    == Set.of(signs_along("E SE E", ".##").map(sign => sign.site))
+}
+
+test "the order of the signs doesn't spell the word, unless every order does" (seed: u64) {
+  text = each("EGG", "HEN", "ZZZ")
+  placed = hide(balloon(), secret(text), every_lane(balloon().maze), seed) else panic("it fits")
+  expect (placed.signs.map(sign => sign.letter) == text.char_list()) == (text == "ZZZ")
 }
