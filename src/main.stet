@@ -1,25 +1,48 @@
 // The command line. This is the only module that uses a port.
 import cli
 import io
+import ./hunt { Hunt }
+import ./placing
+import ./puzzle { Puzzle }
 import ./search { Level }
 import ./sheet
+import ./word { Word }
 
 // Draws a maze of farm tracks for a tractor that can't reverse, as an SVG page.
 data Options {
   level: Level = :medium,  // how large and hard it is
   seed: u64?,              // which maze to make; a random one if it's left out
+  word: Word?,             // a secret word of 3 to 10 letters, to collect from signs on the way
   out: cli.File?,          // where to save the maze, in place of printing it
   key: cli.File?,          // also save the key, with arrows along the route
 }
 
 Options is cli.Cli {
-  level as "-l --level", seed as "-s --seed N", out as "-o --out FILE", key as "-k --key FILE"
+  level as "-l --level",
+  seed as "-s --seed N",
+  word as "-w --word WORD",
+  out as "-o --out FILE",
+  key as "-k --key FILE"
 }
 
 // A seed that's chosen for the user is short enough to copy from a printed page.
 const random_seeds = 1_000_000
 
 type KeyWouldReplaceMaze {}
+type WordDoesNotFit {}
+
+// Returns a seed, its puzzle and any word's signs. If the seed is left to us, we try until one
+// fits.
+fn make_puzzle(options: Options) -> (u64, Puzzle, Hunt?) {
+  loop {
+    seed = options.seed else u64(Random.below(random_seeds))
+    puzzle = search.find_puzzle(options.level, seed)
+    word = options.word else return (seed, puzzle, none)
+    hunt = placing.hide(puzzle, word, sheet.sign_sites(puzzle.maze), seed)
+    if hunt is not none { return (seed, puzzle, hunt) }
+    if options.seed is not none { fail WordDoesNotFit {} }
+  }
+}
 
 fn pages_share_a_file(options: Options) -> Bool {
   key = options.key else return false
@@ -27,19 +50,18 @@ fn pages_share_a_file(options: Options) -> Bool {
 }
 
 fn run(options: Options) {
-  seed = options.seed else u64(Random.below(random_seeds))
-  puzzle = search.find_puzzle(options.level, seed)
+  (seed, puzzle, hunt) = make_puzzle(options)
   caption = "Level: {options.level.name} · Seed: {seed}"
 
   // Ask both before and after the save. A new file can't be compared until it's saved, and saving
   // over an old one cuts it off from any redirection that led to it. A bad path for the key is
   // reported the second time, so that it doesn't cost the maze.
   was_shared = pages_share_a_file(options) catch _ { false }
-  io.save_or_print(options.out?.path(), add => add(sheet.maze_sheet(puzzle, caption)))
+  io.save_or_print(options.out?.path(), add => add(sheet.maze_sheet(puzzle, caption, hunt)))
   if was_shared or pages_share_a_file(options) { fail KeyWouldReplaceMaze {} }
 
   key = options.key else return
-  io.save_or_print(key.path(), add => add(sheet.key_sheet(puzzle, caption)))
+  io.save_or_print(key.path(), add => add(sheet.key_sheet(puzzle, caption, hunt)))
 }
 
 fn main() -> u8 {
@@ -49,6 +71,10 @@ fn main() -> u8 {
       io.Error(reason) => io.report(1, "tractor-maze: {reason}")
       KeyWouldReplaceMaze(_) =>
         io.report(2, "tractor-maze: --key is the maze's own file, so only the maze was saved")
+      WordDoesNotFit(_) => io.report(
+        3,
+        "tractor-maze: --word doesn't fit this maze, so try another seed or a shorter word",
+      )
     }
   }
 

@@ -1,5 +1,5 @@
 // These tests run the real main on a simulated machine.
-import server/scenarios { CommandResult, read_file, run_command }
+import server/scenarios { CommandResult, read_file, run_command, write_file }
 import ./tracing { attribute }
 
 fn with_tool(scene: fn()) { scenarios.run(main, autostart: false, scene) }
@@ -89,6 +89,54 @@ test "a file that can't be saved exits with 1" with scenarios {
     expect run_command("--level easy --seed 3 --out missing/maze.svg") == CommandResult {
       exit_code: 1,
       stderr: "tractor-maze: \"missing/maze.svg\": no such file or folder\n",
+    }
+  })
+}
+
+test "a level, seed and word give the same pages, in either case" with scenarios {
+  with_tool(() => {
+    expect run_command("-l easy -s 1 --word CARROT -o maze.svg -k key.svg") == CommandResult {}
+    again = run_command("-l easy -s 1 -w carRot -k again.svg").stdout
+    expect again.contains("What's the secret word?")
+    expect read_file("maze.svg") == again and read_file("key.svg") == read_file("again.svg")
+  })
+}
+
+test "with a word and no seed, the seed at the foot is one that fits" with scenarios {
+  set_time_limit(120s)
+  with_tool(() => {
+    Random.below.answer_next(215)
+    first = run_command("--level easy --word BLACKTHORN")
+    (_, some(rest)) = first.stdout.cut_text("Seed: ") else panic("the page names its seed")
+    expect first.exit_code == 0 and Random.below.calls[0].result == 215
+    expect not first.stdout.contains("Seed: 215<")
+    expect run_command("--level easy --word BLACKTHORN --seed {rest.cut('<').0}") == first
+  })
+}
+
+test "a word that doesn't fit the given seed exits with 3, and touches no file" with scenarios {
+  files = each("--key key.svg", "--out old.svg --key key.svg", "--out maze.svg --key old.svg")
+  with_tool(() => {
+    write_file("old.svg", "an earlier page")
+    expect run_command("--level easy --seed 215 --word BLACKTHORN {files}") == CommandResult {
+      exit_code: 3,
+      stderr: "tractor-maze: --word doesn't fit this maze, so try another seed or a shorter word\n",
+    }
+
+    expect read_file("maze.svg") is none and read_file("key.svg") is none
+    expect read_file("old.svg") == "an earlier page"
+  })
+}
+
+test "a word that isn't 3 to 10 letters from A to Z is a wrong command line" with scenarios {
+  with_tool(() => {
+    for word in ["OX", "CAULIFLOWER --out maze.svg", "CAFÉ --out maze.svg"] {
+      expect run_command("--level easy --seed 1 --word {word}") == CommandResult {
+        exit_code: 2,
+        stderr: "tractor-maze: --word must be 3 to 10 letters from A to Z (see --help)\n",
+      }
+
+      expect read_file("maze.svg") is none
     }
   })
 }
