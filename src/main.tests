@@ -1,5 +1,6 @@
 // These tests run the real main on a simulated machine.
 import server/scenarios { CommandResult, read_file, run_command, write_file }
+import ./collecting { expect_word_game }
 import ./tracing { attribute }
 
 fn with_tool(scene: fn()) { scenarios.run(main, autostart: false, scene) }
@@ -90,6 +91,25 @@ test "a file that can't be saved exits with 1" with scenarios {
       exit_code: 1,
       stderr: "tractor-maze: \"missing/maze.svg\": no such file or folder\n",
     }
+  })
+}
+
+// Runs the command, and returns how many decoys are on the pages that it saves.
+fn play(arguments: Str, word: Str) -> Int {
+  expect run_command("{arguments} --out maze.svg --key key.svg") == CommandResult {}
+  maze = read_file("maze.svg") else panic("the maze was saved")
+  key = read_file("key.svg") else panic("the key was saved")
+  expect maze.count(advice) == 1 and not key.contains("Stuck")
+  expect_word_game(maze, key, word)
+}
+
+test "--word saves pages that keep the rules of the game" with scenarios {
+  set_time_limit(120s)
+  with_tool(() => {
+    expect play("--level easy --seed 1 --word CARROT", "CARROT") == 5
+    expect play("--level easy --seed 2 -w egg", "EGG") == 0
+    expect play("--seed 2 --word Strawberry", "STRAWBERRY") == 10
+    _ = play("--level easy --word BLACKTHORN", "BLACKTHORN")
   })
 }
 

@@ -84,7 +84,7 @@ fn corners(path: Str) -> List<Spot> {
 const letter_size = 0.85
 
 // `element` runs from just after a shape's < to the next one.
-fn outline(element: Str) -> Bounds {
+pub fn outline(element: Str) -> Bounds {
   corner = pair(element, "x", "y")
   center = around([pair(element, "cx", "cy")])
   match element.cut(' ').0 {

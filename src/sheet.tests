@@ -1,11 +1,13 @@
 // These tests make real puzzles, and then judge the finished pages by their shapes alone.
 import graph
+import ./collecting { expect_word_game }
 import ./layout { first_track }
 import ./measuring { around, measure }
-import ./samples { headings, maze_along, over_the_bridge, pose, round_the_balloon }
+import ./samples { headings, maze_along, over_the_bridge, pose, round_the_balloon, secret }
 import ./search { Level, find_puzzle }
 import ./tracing { Stroke, attribute, is_same_spot, least_grass, spot, strokes, width }
 import ./worst_case { driveways, possible_lanes }
+import ./placing
 
 // Whether a piece of the key stays on this one lane, from its beginning to its end.
 fn follows(piece: Stroke, lane: Stroke, half_width: F64) -> Bool {
@@ -260,7 +262,8 @@ test "the key is red and its returns are blue, and nothing changes its look on a
 test "whatever the seed, the lanes, the tractor and the shop are on the meadow, and nearly fill it" {
   field = each(Level.all).field()
   maze = first_track(field)
-  svg = page(maze, "", "", "", drawing.tracks(maze))
+  empty_game: Html = ""
+  svg = page(maze, "", "", "", drawing.tracks(maze), each(none, some(empty_game)))
   scene = measure(svg)
   lanes = driveways(field) + field.cells().flat_map(cell => possible_lanes(field, cell))
   tracks = around(lanes.flat_map(lane => lane.points)).grown(width(svg, "walls") / 2.0)
@@ -276,4 +279,41 @@ test "whatever the seed, the lanes, the tractor and the shop are on the meadow, 
   expect svg.contains(`width="210mm" height="297mm" viewBox="0 0 2100 2970"`)
   expect scene.paper == around([vec2(0.0, 0.0), vec2(2100.0, 2970.0)])
   expect scene.paper.holds(scene.meadow.grown(100.0))
+}
+
+test "at every level, a word keeps the rules, and only shrinks the maze, by less than a tenth" {
+  set_time_limit(300s)
+  puzzle = find_puzzle(each(Level.all), 3)
+  hidden = placing.hide(puzzle, secret("quince"), sign_sites(puzzle.maze), 3)
+  (maze_page, key_page) = (maze_sheet(puzzle, "", hidden), key_sheet(puzzle, "", hidden))
+  _ = expect_word_game(maze_page, key_page, "QUINCE")
+
+  for (with_word, plain) in [
+    (maze_page, maze_sheet(puzzle, "")),
+    (key_page, key_sheet(puzzle, "")),
+  ] {
+    expect layers(with_word) == layers(plain)
+    expect layers(plain).all(id => attribute(with_word, id, "d") == attribute(plain, id, "d"))
+    expect measure(with_word).pictures == measure(plain).pictures
+    expect 0.9 < scale(with_word) / scale(plain) <= 1.0
+  }
+}
+
+fn scale(svg: Str) -> F64 {
+  tracing.number(measure(svg).fit.cut_last('(').1?.trim_suffix(")") else "")
+}
+
+test "whatever the seed, a sign is on the meadow, and hides neither the tractor nor the shop" {
+  field = each(Level.all).field()
+  maze = first_track(field)
+  scene = measure(page(maze, "", "", "", drawing.tracks(maze), game: ""))
+  radius = sign_radius / fit(field, short_meadow).scale
+  shapes = scene.pictures[0] + scene.pictures[1]
+  for lane in field.cells().flat_map(cell => possible_lanes(field, cell)) {
+    // A sign stands in the middle half of its lane.
+    for point in lane.points[4..13] {
+      expect scene.meadow.holds(around([point]).grown(radius).transformed(scene.fit))
+      expect shapes.all(shape => shape.distance_to(point) > radius + 1.0)
+    }
+  }
 }

@@ -1,0 +1,156 @@
+// Plays the word game on finished pages, by their shapes alone. It shares no code with the signs.
+import graph { Graph }
+import ./measuring { Bounds, measure, outline }
+import ./tracing { Spot, Stroke, attribute, is_same_spot, number, spot, strokes, width }
+
+// A sign in the maze's own units. `lane` is the position of its lane among the page's lanes.
+data Disc { center: Spot, radius: F64, letter: Text, lane: Int }
+
+fn sign_lines(svg: Str) -> List<Str> { svg.lines().filter(line => line.contains("><circle ")) }
+
+fn between(text: Str, before: Str, after: Str) -> Text {
+  (text.cut_text(before).1 else panic("it isn't there")).cut_text(after).0
+}
+
+fn read_signs(svg: Str) -> List<Disc> {
+  lanes = strokes(svg, "lanes")
+  unit = Bounds { low: spot("0", "0"), high: spot("1", "1") }.transformed(measure(svg).fit)
+  scale = unit.high.x - unit.low.x
+  sign_lines(svg).map(line => {
+    [[disc, _]] = measuring.pictures(line) else panic("a sign is a disc and a letter")
+    center = (disc.low.mix(disc.high, 0.5) - unit.low) * (1.0 / scale)
+    lane =
+      lanes.find_where(lane => lane.distance_to(center) < 0.5) else panic("a sign is off its lane")
+    letter = between(line.cut_text("<text").1 else "", ">", "<")
+    Disc { center, radius: (disc.high.x - disc.low.x) / 2.0 / scale, letter, lane }
+  })
+}
+
+// Whether a disc on this lane would keep clear of all else. `others` are the other signs.
+fn is_clear(svg: Str, disc: Disc, others: [Disc], lanes: [Stroke], shapes: [Bounds]) -> Bool {
+  (edges, walls) = (width(svg, "edges") / 2.0, width(svg, "walls") / 2.0)
+  (lanes[..disc.lane] + lanes[disc.lane + 1..]).all(
+    lane => lane.distance_to(disc.center) > disc.radius + edges
+  )
+    and strokes(svg, "walls").all(wall => wall.distance_to(disc.center) > disc.radius + walls)
+    and shapes.all(shape => shape.distance_to(disc.center) > disc.radius)
+    and others.all(other => (other.center - disc.center).length() > disc.radius + other.radius)
+}
+
+// Each lane is a node twice, once for each direction. The drive is from node 0 to node 1.
+fn roads(lanes: [Stroke], can_follow: fn(Stroke, Stroke) -> Bool) -> Graph {
+  both_ways = lanes + lanes.map(lane => lane.backward())
+  Graph.filled_by(both_ways.size, (edit edges, from) => {
+    for to, next in both_ways {
+      if can_follow(both_ways[from], next) { edges.add(to) }
+    }
+  })
+}
+
+// Follows every route at once, with the signs that it holds so far. Returns the word's signs.
+fn expect_every_route_spells(word: Str, legal: Graph, discs: [Disc]) -> List<Disc> {
+  leads_to_shop = legal.reversed().reached([1])
+  var seen = Set<(Int, List<Int>)>(), waiting: List<(Int, List<Int>)> = [(0, [])]
+  var endings = List<List<Int>>()
+  while waiting.pop() is some((node, before)) {
+    var held = copy before
+    if discs.find_where(disc => disc.lane == node % (legal.node_count / 2)) is some(at) {
+      held.push_unique(at)
+    }
+
+    expect word.starts_with(held.map(at => discs[at].letter).join(""))
+    if seen.has((node, held)) { continue }
+    seen.add((node, held))
+    if node == 1 { endings.push(held) }
+    for next in legal.successors(node) {
+      if leads_to_shop[Int(next)] { waiting.push((Int(next), copy held)) }
+    }
+  }
+
+  [held] = endings else panic("routes collect different signs")
+  expect held.size == word.size
+  held.map(at => discs[at])
+}
+
+fn expect_shortcuts_miss_one(letters: [Disc], lanes: [Stroke]) {
+  careless = roads(lanes, (lane, next) => is_same_spot(lane.last(), next.first()))
+  fewest = lanes_between(careless, 0, 1)
+  expect letters.any(disc => [disc.lane, disc.lane + lanes.size].all(node => {
+    lanes_between(careless, 0, node) + lanes_between(careless, node, 1) > fewest
+  }))
+}
+
+fn lanes_between(careless: Graph, from: Int, to: Int) -> Int {
+  (careless.shortest_path(from, node => node == to) else panic("the lanes are connected")).size - 1
+}
+
+// Returns how many decoys there are.
+fn expect_signs_keep_the_rules(svg: Str, key_svg: Str, word: Str) -> Int {
+  lanes = strokes(svg, "lanes")
+  discs = read_signs(svg)
+  shapes = measure(svg).pictures.flat_map(picture => picture)
+  for at, disc in discs {
+    expect disc.lane >= 2 and discs[..at].all(other => other.lane != disc.lane)
+    expect is_clear(svg, disc, discs[..at], lanes, shapes)
+  }
+
+  legal = roads(lanes, (lane, next) => lane.flows_into(next))
+  letters = expect_every_route_spells(word, legal, discs)
+  expect_shortcuts_miss_one(letters, lanes)
+
+  key = strokes(key_svg, "key")
+  last_at = key.find_where(piece => piece.distance_to(letters[word.size - 1].center) < 10.0)
+  expect last_at is some(at) and 2 * at >= key.size
+
+  decoys = discs.filter(disc => not letters.has(disc))
+  expect decoys.size <= word.size and decoys.all(decoy => not word.contains(decoy.letter))
+  if decoys.size == word.size { return decoys.size }
+
+  // There's no room for another, with a little to spare, on any lane that no route takes.
+  (is_reached, leads_to_shop) = (legal.reached([0]), legal.reversed().reached([1]))
+  for lane in 2..lanes.size {
+    is_taken = [lane, lane + lanes.size].any(node => is_reached[node] and leads_to_shop[node])
+    if is_taken or decoys.any(decoy => decoy.lane == lane) { continue }
+    for center in lanes[lane].points {
+      extra = Disc { center, radius: discs[0].radius + 5.0, letter: "", lane }
+      expect not is_clear(svg, extra, discs, lanes, shapes)
+    }
+  }
+
+  decoys.size
+}
+
+fn expect_signs_look_alike(svg: Str) {
+  looks = sign_lines(svg).map(line => between(line, "><circle", "</text>"))
+  expect looks.all(look => look[..look.size - 1] == looks[0][..look.size - 1])
+}
+
+// The key's page ends with the same signs, so they're over its line. They keep off its arrows.
+fn expect_key_shows_signs(svg: Str, key_svg: Str) {
+  expect sign_lines(key_svg) == sign_lines(svg) and measure(key_svg) == measure(svg)
+  expect not (key_svg.cut_text("><circle ").1 else "").contains(" id=")
+  numbers = attribute(key_svg, "arrows", "d").words().filter(word => not word[0].is_letter())
+  corners = numbers.chunks(2).map(pair => spot(pair[0], pair[1]))
+  expect read_signs(svg)
+    .all(disc => corners.all(corner => (corner - disc.center).length() > disc.radius))
+}
+
+// What's written in each box under the meadow, from left to right.
+fn box_contents(svg: Str) -> List<Text> {
+  elements = between(svg, "secret word?", "<g ").split('<').map(element => "{element}")
+  texts = elements.filter(element => element.starts_with("text "))
+  boxes = elements.filter(element => element.starts_with("rect ")).map(element => outline(element))
+  boxes.sorted_by(box => box.low.x).map(box => {
+    texts.filter(text => box.holds(outline(text))).map(text => text.cut('>').1 else "").join("")
+  })
+}
+
+// Returns how many decoys there are.
+pub fn expect_word_game(svg: Str, key_svg: Str, word: Str) -> Int {
+  expect_signs_look_alike(svg)
+  expect_key_shows_signs(svg, key_svg)
+  expect box_contents(svg) == List.filled(word.size, "")
+  expect box_contents(key_svg) == word.char_list().map(letter => "{letter}")
+  expect not svg.upper_ascii().contains(word)
+  expect_signs_keep_the_rules(svg, key_svg, word)
+}
