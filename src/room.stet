@@ -8,8 +8,10 @@ import ./signs { Site }
 // The least that's left between a sign and anything else. Any more would rule out most forks.
 const least_gap = 2.0
 
-// How far along its lane a sign may stand. Where two are as roomy, it takes the earlier.
-const percents = [50, 45, 55, 40, 60, 35, 65, 30, 70, 25, 75]
+// A sign may stand anywhere in the middle half of its lane. Of equally roomy sites, it takes the
+// first of these, which is the nearest to the middle.
+const percents: List<Int> =
+  List.filled_by(51, at => 25 + at).sorted_by(percent => (percent - 50).abs())
 
 pub fn center(site: Site) -> Point {
   lane = curves.of_lane(site.cell, site.lane)
