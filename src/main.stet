@@ -38,7 +38,7 @@ fn make_puzzle(options: Options) -> (u64, Puzzle, Hunt?) {
     seed = options.seed else u64(Random.below(random_seeds))
     puzzle = search.find_puzzle(options.level, seed)
     word = options.word else return (seed, puzzle, none)
-    hunt = placing.hide(puzzle, word, sheet.sign_sites(puzzle.maze), seed)
+    hunt = placing.hide(puzzle, word, sheet.sign_radius_in(puzzle.maze.field), seed)
     if hunt is not none { return (seed, puzzle, hunt) }
     if options.seed is not none { fail WordDoesNotFit {} }
   }

@@ -5,12 +5,25 @@ import ./grid { Pose }
 import ./hunt { Hunt }
 import ./maze { Maze }
 import ./puzzle { Puzzle }
+import ./room
 import ./shortcuts { is_off_every_shortcut }
-import ./signs { Sign, Site }
+import ./signs { Sign, Site, every_lane }
 import ./word { Word }
 
-// Puts the word's signs and its decoys on some of these sites, or returns none if it doesn't fit.
-pub fn hide(puzzle: Puzzle, word: Word, sites: [Site], seed: u64) -> Hunt? {
+// Places the word's signs and its decoys, or returns none if it doesn't fit.
+pub fn hide(puzzle: Puzzle, word: Word, sign_radius: F64, seed: u64) -> Hunt? {
+  hide_among(puzzle, word, sites_with_room(puzzle.maze, sign_radius), seed)
+}
+
+// At fiendish, a fork only has room on one branch. A decoy's lane gets it, or else a site that the
+// word never uses could leave the page a decoy short.
+fn sites_with_room(maze: Maze, sign_radius: F64) -> List<Site> {
+  lanes = every_lane(maze)
+  spare = off_every_route(maze, lanes)
+  room.sites(maze, spare + lanes.filter(site => not spare.has(site)), sign_radius)
+}
+
+fn hide_among(puzzle: Puzzle, word: Word, sites: [Site], seed: u64) -> Hunt? {
   chosen = try best_chain(puzzle, sites, word.letters.size)
   var rng = random.new(seed)
   var signs = List.filled_by(chosen.size, at => Sign { site: chosen[at], letter: word.letters[at] })
@@ -24,9 +37,7 @@ const letter_bag =
   "AAAAAAAABBCCCDDDDEEEEEEEEEEFFGGGHHHIIIIIIJKLLLLMMMNNNNNNOOOOOOPPPQRRRRRRSSSSSSTTTTTTUUUVWWXYYZ"
 
 fn decoys(maze: Maze, word: Word, sites: [Site], edit rng: Rng) -> List<Sign> {
-  reached = graph.reachable([maze.start], pose => maze.moves(pose))
-  homeward = homeward_poses(maze)
-  spare = sites.filter(site => not is_on_the_way(site, reached, homeward))
+  spare = off_every_route(maze, sites)
   letters = letter_bag.char_list().filter(letter => not word.letters.has(letter))
   rng.sample(spare, min(word.letters.size, spare.size))
     .map(site => Sign { site, letter: letters[rng.below(letters.size)] })
@@ -40,6 +51,12 @@ fn scramble(edit signs: [Sign], word: Word, edit rng: Rng) {
     shown = signs.map(sign => sign.letter).filter(letter => word.letters.has(letter))
     if shown != word.letters or has_one_spelling { return }
   }
+}
+
+fn off_every_route(maze: Maze, sites: [Site]) -> List<Site> {
+  reached = graph.reachable([maze.start], pose => maze.moves(pose))
+  homeward = homeward_poses(maze)
+  sites.filter(site => not is_on_the_way(site, reached, homeward))
 }
 
 // Every pose that leads to the shop. They're found by driving away from it, and turning each round.

@@ -9,7 +9,7 @@ fn balloon() -> Puzzle {
 // Hides a word on the balloon's lanes that are marked with a #, and returns what the key collects.
 fn hide_on(text: Str, marks: Str) -> List<Sign>? {
   sites = signs_along(round_the_balloon, marks).map(sign => sign.site)
-  placed = try hide(balloon(), secret(text), sites, seed: 0)
+  placed = try hide_among(balloon(), secret(text), sites, seed: 0)
   collect(placed.signs, placed.puzzle.key)
 }
 
@@ -32,14 +32,10 @@ test "one letter is off the shortcut, or the word doesn't fit" {
   expect hide_on("hen", "###........#") == signs_along(round_the_balloon, "H.E........N")
 }
 
-fn every_lane(maze: Maze) -> List<Site> {
-  maze.field.cells().flat_map(cell => maze.lanes(cell).map(lane => Site { cell, lane }))
-}
-
 test "easy seed 215 has seven lanes that every route meets in the same order" {
   cramped = find_puzzle(:easy, 215)
-  expect hide(cramped, secret("cabbage"), every_lane(cramped.maze), 215) is not none
-  expect hide(cramped, secret("broccoli"), every_lane(cramped.maze), 215) is none
+  expect hide_among(cramped, secret("cabbage"), every_lane(cramped.maze), 215) is not none
+  expect hide_among(cramped, secret("broccoli"), every_lane(cramped.maze), 215) is none
 }
 
 test "there's a decoy for each letter while there's room, and none shows a letter of the word" (
@@ -68,8 +64,18 @@ test "a decoy stands on a wrong turning, but not on a longer way to the shop" {
     == Set.of(signs_along("E SE E", ".##").map(sign => sign.site))
 }
 
+test "where a fork has room on just one branch, it goes to the wrong turning" {
+  (right, wrong) = each(("E NE E", "E SE E"), ("E SE E", "E NE E"))
+  var maze = maze_along(right)
+  maze.lay_track(maze.start, headings(wrong))
+  [fork] = signs_along(wrong, ".#") else panic("it has one sign")
+  at_fork = sites_with_room(maze, 33.0).filter(site => site.cell == fork.site.cell)
+  expect at_fork.map(site => site.lane) == [fork.site.lane]
+}
+
 test "the order of the signs doesn't spell the word, unless every order does" (seed: u64) {
   text = each("EGG", "HEN", "ZZZ")
-  placed = hide(balloon(), secret(text), every_lane(balloon().maze), seed) else panic("it fits")
+  placed =
+    hide_among(balloon(), secret(text), every_lane(balloon().maze), seed) else panic("it fits")
   expect (placed.signs.map(sign => sign.letter) == text.char_list()) == (text == "ZZZ")
 }

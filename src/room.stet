@@ -34,34 +34,32 @@ fn obstacles(maze: Maze) -> List<Obstacle> {
     + scenery.prop_spots(maze).map(spot => disc(spot, scenery.prop_radius))
 }
 
-// The roomiest site on each lane that has room for a sign of this radius. They could all be used at
-// once. A sign also keeps off the lanes that carry on from its own, and so off the key's arrows.
-pub fn sites(maze: Maze, radius: F64) -> List<Site> {
+// Slides each site along its lane to where there's most room for a sign of this radius, and drops
+// those that have none. They could all be used at once, so where two compete, the earlier wins. A
+// sign also keeps off the lanes that carry on from its own, and so off the key's arrows.
+pub fn sites(maze: Maze, wanted: [Site], radius: F64) -> List<Site> {
   var found = List<Site>(), in_the_way = obstacles(maze)
-  for cell in maze.field.cells() {
-    for lane in maze.lanes(cell) {
-      own = curves.of_lane(cell, lane)
-      nearby = in_the_way.filter(obstacle => {
-        obstacle.curve != own
-          and obstacle.distance_to(curves.center(cell)) < curves.half_cell + 2.0 * radius
-      })
+  for site in wanted {
+    own = curves.of_lane(site.cell, site.lane)
+    nearby = in_the_way.filter(obstacle => {
+      obstacle.curve != own
+        and obstacle.distance_to(curves.center(site.cell)) < curves.half_cell + 2.0 * radius
+    })
 
-      site = roomiest(percents.map(percent => Site { cell, lane, percent }), nearby, radius)
-        else continue
-      found.push(site)
-      in_the_way.push(disc(center(site), radius))
-    }
+    best = roomiest(percents.map(percent => Site { ..site, percent }), nearby, radius) else continue
+    found.push(best)
+    in_the_way.push(disc(center(best), radius))
   }
 
   found
 }
 
 fn roomiest(choices: [Site], nearby: [Obstacle], radius: F64) -> Site? {
-  // Whole numbers keep the last digit of a sine from choosing between mirror images.
+  // Rounding keeps the last digit of a sine from choosing between mirror images.
   gaps = choices.map(site => {
     point = center(site)
     nearest = nearby.map(obstacle => obstacle.distance_to(point)).min() else F64.infinity()
-    (nearest - radius).floor()
+    ((nearest - radius) * 10.0).floor() / 10.0
   })
 
   best = try gaps.find_min_by(gap => -gap)

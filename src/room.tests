@@ -1,11 +1,15 @@
 import ./measuring
 import ./samples { maze_along, over_the_bridge, round_the_balloon, signs_along }
 import ./search { Level, find_puzzle }
+import ./sheet { sign_radius_in }
+import ./signs { every_lane }
 import ./tracing { strokes, width }
+
+fn all_sites(maze: Maze, radius: F64) -> List<Site> { sites(maze, every_lane(maze), radius) }
 
 // A # for each lane of this drive that has room for a sign, and a dot for each of the others.
 fn roomy_lanes(compass_points: Str, radius: F64) -> Text {
-  found = sites(maze_along(compass_points), radius)
+  found = all_sites(maze_along(compass_points), radius)
   signs_along(compass_points, "A".repeat(compass_points.words().count()))
     .map(sign => {
       exits = Set.of(sign.site.exits())
@@ -15,7 +19,7 @@ fn roomy_lanes(compass_points: Str, radius: F64) -> Text {
 }
 
 test "a sign stands in the middle of a lane that has nothing near it" {
-  expect sites(maze_along("E E E"), 18.0).map(site => site.percent) == [50, 50, 50]
+  expect all_sites(maze_along("E E E"), 18.0).map(site => site.percent) == [50, 50, 50]
 }
 
 test "a fork off a straight has room for a small sign, and one of two arcs for a large one too" {
@@ -30,11 +34,11 @@ test "there's no room on a bridge or under it" {
 test "signs on every site at once hide no other lane, no bridge, no scenery and no other sign" {
   set_time_limit(120s)
   maze = find_puzzle(each(Level.easy, Level.medium), 1).maze
-  radius = each(17.0, 22.0, 27.0, 33.0)
+  radius = sign_radius_in(each(Level.all).field())
   svg = drawing.tracks(maze).into_text()
   (lanes, walls) = (strokes(svg, "lanes"), strokes(svg, "walls"))
   shapes = measuring.pictures(scenery.scenery(maze).text()).flat_map(picture => picture)
-  centers = sites(maze, radius).map(site => center(site))
+  centers = all_sites(maze, radius).map(site => center(site))
   expect centers.size > 10
   for at, point in centers {
     [own] = lanes.filter(lane => lane.distance_to(point) < radius + width(svg, "edges") / 2.0)

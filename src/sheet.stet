@@ -8,7 +8,6 @@ import ./maze { Field, Maze }
 import ./puzzle { Puzzle }
 import ./room
 import ./scenery { scenery }
-import ./signs { Site }
 
 // Three small pictures that teach the turning rule.
 const rules: Html = embed "art/rules.svg"
@@ -45,9 +44,8 @@ fn Fit.transform(self) -> Text {
 const sign_radius = 25.0
 const sign_rim = 2.0
 
-pub fn sign_sites(maze: Maze) -> List<Site> {
-  room.sites(maze, sign_radius / fit(maze.field, short_meadow).scale)
-}
+// The same radius, in the units of a maze on this field.
+pub fn sign_radius_in(field: Field) -> F64 { sign_radius / fit(field, short_meadow).scale }
 
 // The signs are drawn over the key's line, so that it doesn't cross out their letters.
 fn drawn_signs(hunt: Hunt) -> Html {

@@ -284,7 +284,7 @@ test "whatever the seed, the lanes, the tractor and the shop are on the meadow, 
 test "at every level, a word keeps the rules, and only shrinks the maze, by less than a tenth" {
   set_time_limit(300s)
   puzzle = find_puzzle(each(Level.all), 3)
-  hidden = placing.hide(puzzle, secret("quince"), sign_sites(puzzle.maze), 3)
+  hidden = placing.hide(puzzle, secret("quince"), sign_radius_in(puzzle.maze.field), 3)
   (maze_page, key_page) = (maze_sheet(puzzle, "", hidden), key_sheet(puzzle, "", hidden))
   _ = expect_word_game(maze_page, key_page, "QUINCE")
 
@@ -307,7 +307,7 @@ test "whatever the seed, a sign is on the meadow, and hides neither the tractor 
   field = each(Level.all).field()
   maze = first_track(field)
   scene = measure(page(maze, "", "", "", drawing.tracks(maze), game: ""))
-  radius = sign_radius / fit(field, short_meadow).scale
+  radius = sign_radius_in(field)
   shapes = scene.pictures[0] + scene.pictures[1]
   for lane in field.cells().flat_map(cell => possible_lanes(field, cell)) {
     // A sign stands in the middle half of its lane.

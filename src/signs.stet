@@ -7,6 +7,10 @@ import ./tiles { Lane }
 // Where a sign can stand: this far along one of a cell's lanes.
 pub data Site { cell: Cell, lane: Lane, percent: Int = 50 }
 
+pub fn every_lane(maze: Maze) -> List<Site> {
+  maze.field.cells().flat_map(cell => maze.lanes(cell).map(lane => Site { cell, lane }))
+}
+
 pub data Sign { site: Site, letter: Char }
 
 // Whether going from one gate to the next takes a driver over this site, in either direction. It
