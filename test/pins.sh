@@ -32,12 +32,12 @@ pin fiendish 2 "53112556 29552"
 pin easy 47 "524098453 5614"
 pin hard 12 "3797888011 17770"
 
-# These sums cover every byte of both pages.
+# These sums cover every byte of both pages. A word may follow the sum.
 pin_pages() {
-  "$PROGRAM" --level "$1" --seed "$2" --out maze.svg --key key.svg
+  "$PROGRAM" --level "$1" --seed "$2" ${4:+--word "$4"} --out maze.svg --key key.svg
   sum=$(cat maze.svg key.svg | cksum)
   if [ "$sum" != "$3" ]; then
-    echo "a page of --level $1 --seed $2 has changed: the sum was $3, and is $sum" >&2
+    echo "a page of --level $1 --seed $2 ${4:-} has changed: the sum was $3, and is $sum" >&2
     exit 1
   fi
 }
@@ -46,3 +46,7 @@ pin_pages easy 3 "3522978169 40194"
 pin_pages medium 2 "1114523085 68158"
 pin_pages hard 7 "1052034427 108704"
 pin_pages fiendish 0 "3978960752 142523"
+
+# A lost key has to have the same signs as its maze.
+pin_pages easy 1 "1142833613 47694" CARROT
+pin_pages medium 2 "1192560044 76767" STRAWBERRY
