@@ -1,9 +1,10 @@
 # Notes
 
 ## Open questions about the spec
-- Should a page with a secret word tell a stuck child to rub out their letters? One who takes a wrong
-  turning can pick up decoys, or letters out of turn, before going back to START. The word only comes
-  out right if they begin it afresh too. For now, both lines are just as the owner worded them.
+- Should a page with a secret word tell a stuck child to rub out their letters? One who takes a
+  wrong turning can pick up decoys, or letters out of turn, before going back to START. The word
+  only comes out right if they begin it afresh too. For now, both lines are just as the owner worded
+  them.
 
 ## Rules that must always hold
 1. Every maze can be solved, and its key leads from the tractor to the farm shop.
@@ -48,18 +49,19 @@
 - The key's line keeps to the left of its lane, and is blue where it comes back along a lane.
 - Without `--word`, both pages are byte for byte what they were before there was such an option.
 - A level, seed and word always give the same signs, whichever case the word is typed in.
-- Each letter of the word has one sign. They're spread along the key as evenly as the maze allows, and
-  it collects the last on a lane that's wholly in its second half, counted in lanes.
+- Each letter of the word has one sign. They're spread along the key as evenly as the maze allows,
+  and it collects the last on a lane that's wholly in its second half, counted in lanes.
 - There are as many decoys as letters, or as many as there's room for. They look like the other
   signs, show letters that aren't in the word, and stand only where no legal route to the shop goes.
   Common letters are likelier than rare ones, and they can repeat, as a word's do.
-- A sign is a disc 5 mm across on its lane, one to a lane at most, and never on a driveway. A lane has
-  room for one if it would touch no other lane, bridge, scenery or sign. Its letter is upright text,
-  as large and as dark as the words under the small pictures.
-- With a word, both pages have a row of boxes under the meadow, one for each letter and at least 8 mm
-  square, and this line: "Pick up each letter the first time you drive over it. What's the secret
+- A sign is a disc 5 mm across on its lane, one to a lane at most, and never on a driveway. A lane
+  has room for one if it would touch no other lane, bridge, scenery or sign. Its letter is upright
+  text, as large and as dark as the words under the small pictures.
+- With a word, both pages have a row of boxes under the meadow, one for each letter and at least 8
+  mm square, and this line: "Pick up each letter the first time you drive over it. What's the secret
   word?" The maze shrinks by less than a tenth to make room.
 - The boxes are empty on the maze's page, and nothing else there gives the word away, not even the
-  order of the signs in its file. So a lost key can only be made again by someone who knows the word.
+  order of the signs in its file. So a lost key can only be made again by someone who knows the
+  word.
 - The key's page has the word in its boxes, and the same signs. They cover its line, but no arrow.
 - Of seeds 1 to 100, at least 85 easy mazes take six letters, and at least 95 medium ones take ten.

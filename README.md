@@ -11,6 +11,7 @@ can lead into tracks that go round forever, so the maze's page tells a stuck chi
     tmp/main > maze.svg                                  # a new medium maze
     tmp/main --level hard --out maze.svg --key key.svg   # a maze and its key
     tmp/main --level easy --seed 42 --key key.svg > maze.svg
+    tmp/main --word carrot --out maze.svg --key key.svg  # with a secret word to collect
 
 Each picture is an A4 page of SVG, which a browser can print. Its level and seed are at the foot,
 and make the same maze again. The key shows a route of the fewest lanes, with arrows along it. A
@@ -24,18 +25,32 @@ longer than an arc, so another route may be a little shorter by distance.
 | hard | 3 or more | 14 or more | 1 s |
 | fiendish | 4 or more | 20 or more | 3 s, and sometimes 15 |
 
-A page prints on one sheet with the browser's usual settings: at full size on A4, and centered at 94%
-on US Letter. Those two papers were tried, by printing to PDF in headless Chromium 156. Other papers
-and browsers aren't promised.
+A page prints on one sheet with the browser's usual settings: at full size on A4, and centered at
+94% on US Letter. Those two papers were tried, by printing to PDF in headless Chromium 156. Other
+papers and browsers aren't promised.
 
-It exits with 1 if a picture can't be written, and with 2 for a wrong command line, which includes
-sending the key to the same file as the maze.
+It exits with 1 if a picture can't be written, with 2 for a wrong command line, which includes
+sending the key to the same file as the maze, and with 3 if the word doesn't fit the given seed.
+
+## A secret word
+`-w` or `--word` takes 3 to 10 letters from A to Z, in either case, and puts them on signs along the
+lanes. The child picks each up the first time they drive over it, writes it in a box, and says the
+word at the counter. Every legal route spells it, and the shortest way that cuts a corner doesn't.
+Decoys stand on lanes that no route to the shop takes. The key has the word in its boxes.
+
+A word doesn't change a seed's maze, so it may not fit. Then nothing is printed or saved: try
+another seed or a shorter word, or leave out `--seed`, and one that fits is picked. Of seeds 1 to
+100, every easy maze takes six letters and 93 take ten, and 97 medium ones take ten. The maze's page
+doesn't name the word, so keep a note of it if you may need to make the key again.
 
 ## How it works
 Lanes are laid in the cells of a hidden honeycomb, so they always join smoothly (src/grid.stet,
 tiles.stet and maze.stet). A search grows and rewires them (layout.stet, survey.stet and
 search.stet). A judge then accepts or rejects the maze (routes.stet and puzzle.stet), and only one
 that it accepts is put on a page (sheet.stet, drawing.stet, curves.stet and scenery.stet).
+
+A word's signs go on afterward, where there's room (word.stet, room.stet and placing.stet). They
+have a judge of their own (signs.stet, shortcuts.stet and hunt.stet).
 
 ## What's proved and what's tested
 The proofs are about the maze's plan of lanes, and not about its picture. They say what's true of
@@ -55,11 +70,21 @@ any maze that the judge accepts, and not that it ever accepts one.
 
 The judge can't skip any of these. A maze that fails one is thrown away, and a key that failed one
 would stop the program.
-- The key goes from the tractor to the shop by legal moves alone, and no legal route has fewer lanes.
-- There are no dead ends: the tractor can always drive on, until it's at the shop or back in its yard.
+- The key goes from the tractor to the shop by legal moves alone, and no legal route has fewer
+  lanes.
+- There are no dead ends: the tractor can always drive on, until it's at the shop or back in its
+  yard.
 - No more than three lanes meet at a junction, counting the driveways.
 - The tractor can drive onto every lane, from one end or the other.
 - There are no hairpins: no lane turns by more than a sixth of a circle.
+
+**Checked on every run with a word, by checks that are proved to let nothing wrong through**
+
+Signs that failed one would stop the program. That a word ever fits is only tested.
+- Every legal route to the shop, however far it wanders, collects the same signs in the same order,
+  and they spell exactly the word. So it collects no decoy.
+- The way of fewest lanes that ignores the turning rule misses one of the word's signs, and so does
+  any that ties. Nothing is promised of a longer way that cuts a corner.
 
 **Checked on every run, by a count that's only tested**
 - Each level has the loops and forks in the table above. The tests keep their own copy of its
@@ -72,19 +97,29 @@ would stop the program.
   cells' lanes where it joins them, it's on the meadow, and it isn't hidden by the tractor, the word
   START or the shop. The size of the lettering is an estimate, since fonts differ. That the search
   lays no other lanes is tested on some seeds.
-- For a page of each level: each crossing has one bridge, and no tree or other prop hides a lane. The
-  key is one smooth line of the fewest lanes, which keeps to the left, goes over and under the right
-  bridges, and is blue just where it comes back. Its red and its blue arrows all point forward.
+- For a page of each level: each crossing has one bridge, and no tree or other prop hides a lane.
+  The key is one smooth line of the fewest lanes, which keeps to the left, goes over and under the
+  right bridges, and is blue just where it comes back. Its red and its blue arrows all point
+  forward.
+- For a page of each level with a word: the signs as they're drawn keep the two rules above, and the
+  lanes, bridges, scenery and route are those without it. Each sign is alone on its lane, off the
+  driveways, and hides no other lane, junction, bridge, scenery, sign or arrow. The key collects the
+  last in its second half. Decoys look like the rest, show other letters, and are as many as the
+  word's letters or as there's room for. The boxes are empty, except on the key.
+- For every lane that the search could lay: a sign on it hides neither the tractor nor the shop.
 - For one page: the order and the colors of the layers.
 
 **Only tested, by running the search**
 - It finds a maze. It has no time limit, and tries again until it succeeds.
 - A seed always gives the same maze and key. test/pins.sh pins two or three seeds at each level,
-  and the scenery, size and place of one maze at each.
+  every byte of both pages for one seed at each, and the same for two seeds with a word.
+- At least 85 of easy seeds 1 to 100 take six letters, and 95 medium ones ten. slow/refusals.sh
+  counts them, and the gate doesn't run it.
 
 **Only tested, by running the command**
 - The key never replaces the maze, whether their files are named, linked to or redirected to.
 - A maze's page has the line for a stuck child once, and its key doesn't have it.
+- A word that doesn't fit touches no file, and with no seed, another is tried.
 
 **Only tested, by opening a maze and a key of each level in Chromium**
 
@@ -94,3 +129,6 @@ test/pages.py does this. It needs Python 3.10 or later, and is skipped if there'
   installed: DejaVu Sans was tried, and Verdana wasn't.
 - A page is 210 by 297 mm on screen. It prints whole on one sheet of A4 or US Letter, centered and
   not stretched, with nothing within 8 mm of the paper's edge.
+- With a word, at easy, medium and fiendish, all of that still holds. Each sign's letter is as large
+  and as dark as those words too, and inside its rim. The boxes are at least 8 mm square on either
+  paper, and they and their line are clear of everything else.
