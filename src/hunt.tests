@@ -1,8 +1,7 @@
-import ./samples { maze_along, round_the_balloon, secret, signs_along }
+import ./samples { balloon_puzzle, round_the_balloon, secret, signs_along }
 
 fn judge_balloon(text: Str, letters: Str) -> Hunt {
-  balloon = puzzle.judge(maze_along(round_the_balloon)) catch _ { panic("it's a puzzle") }
-  judge(balloon, secret(text), signs_along(round_the_balloon, letters))
+  judge(balloon_puzzle, secret(text), signs_along(round_the_balloon, letters))
 }
 
 test "signs that every route collects and the shortcut doesn't make a hunt" {

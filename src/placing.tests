@@ -1,15 +1,11 @@
-import ./samples { headings, maze_along, round_the_balloon, secret, signs_along }
+import ./samples { balloon_puzzle, headings, maze_along, round_the_balloon, secret, signs_along }
 import ./search { find_puzzle }
 import ./signs { collect }
-
-fn balloon() -> Puzzle {
-  puzzle.judge(maze_along(round_the_balloon)) catch _ { panic("it's a puzzle") }
-}
 
 // Hides a word on the balloon's lanes that are marked with a #, and returns what the key collects.
 fn hide_on(text: Str, marks: Str) -> List<Sign>? {
   sites = signs_along(round_the_balloon, marks).map(sign => sign.site)
-  placed = try hide_among(balloon(), secret(text), sites, seed: 0)
+  placed = try hide_among(balloon_puzzle, secret(text), sites, seed: 0)
   collect(placed.signs, placed.puzzle.key)
 }
 
@@ -75,7 +71,7 @@ test "where a fork has room on just one branch, it goes to the wrong turning" {
 
 test "the order of the signs doesn't spell the word, unless every order does" (seed: u64) {
   text = each("EGG", "HEN", "ZZZ")
-  placed =
-    hide_among(balloon(), secret(text), every_lane(balloon().maze), seed) else panic("it fits")
+  placed = hide_among(balloon_puzzle, secret(text), every_lane(balloon_puzzle.maze), seed)
+    else panic("it fits")
   expect (placed.signs.map(sign => sign.letter) == text.char_list()) == (text == "ZZZ")
 }

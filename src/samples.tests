@@ -1,6 +1,7 @@
 // Small mazes made by hand, for the tests of several modules.
 import ./grid { Cell, Direction, Pose }
 import ./maze { Field, Maze }
+import ./puzzle { Puzzle }
 import ./signs { Sign, Site }
 import ./tiles { Lane }
 import ./word { Word }
@@ -59,6 +60,12 @@ pub fn secret(text: Str) -> Word { Word.read(text) else panic("not a word") }
 //                /    '--'
 //             shop
 pub const round_the_balloon = "E E E NE E SE SW W NW W W SW"
+
+pub const balloon_puzzle: Puzzle = judged_balloon()
+
+fn judged_balloon() -> Puzzle {
+  puzzle.judge(maze_along(round_the_balloon)) catch _ { panic("it's a puzzle") }
+}
 
 // A curl that passes over its own beginning, in the cell at (2, 2).
 pub const over_the_bridge = "E E NE NW W SW SE SE"
