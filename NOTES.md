@@ -1,10 +1,11 @@
 # Notes
 
 ## Open questions about the spec
-- Should a page with a secret word tell a stuck child to rub out their letters? One who takes a
-  wrong turning can pick up decoys, or letters out of turn, before going back to START. The word
-  only comes out right if they begin it afresh too. For now, both lines are just as the owner worded
-  them.
+- May a decoy stand on a longer way to the shop? The ticket for `--decoys` puts them "on lanes that
+  the key doesn't use", but another legal route may use such a lane, and a child who took it would
+  get the wrong word. For now rule 10 wins, so decoys also keep off every other legal route. The
+  price is that about half of all easy and medium seeds have room for no decoy, and refuse any N
+  but 0.
 
 ## Rules that must always hold
 1. Every maze can be solved, and its key leads from the tractor to the farm shop.
@@ -26,6 +27,8 @@
 11. The shortest way that ignores the turning rule never collects the whole word. Here it's counted
     in lanes, and each way that ties misses one of the word's signs.
 12. A word never changes the maze, or hides a junction or a bridge.
+13. A page that's made with `--decoys N` has exactly N decoys.
+14. The number of decoys never moves a letter of the word.
 
 ## Other rules
 - There are four levels: easy, medium, hard and fiendish. Each fits one page.
@@ -33,7 +36,8 @@
 - There are no dead ends: every lane carries on at both ends, apart from the two driveways. A wrong
   turning can still lead back to START, or into tracks that go round forever, as part of the puzzle.
 - Every maze's page has this line once, as text, and no key's page has it: "Stuck, or going round in
-  circles? Lift your pencil and begin again at START."
+  circles? Lift your pencil and begin again at START." With a word, it's "Stuck, or going round in
+  circles? Rub out your letters and begin again at START."
 - That line is at least as large and as dark as the words under the small pictures. It's on the
   white, at least 10 mm from every edge, and clear of the meadow, the pictures and all other words.
 - The maze is the same size and in the same place on the key's page as on its own.
@@ -48,12 +52,18 @@
   through a pipe, so this doesn't cover `--key a.svg | tee a.svg`.
 - The key's line keeps to the left of its lane, and is blue where it comes back along a lane.
 - Without `--word`, both pages are byte for byte what they were before there was such an option.
-- A level, seed and word always give the same signs, whichever case the word is typed in.
+- A level, seed, word and `--decoys` always give the same signs, whichever case the word is typed
+  in.
 - Each letter of the word has one sign. They're spread along the key as evenly as the maze allows,
   and it collects the last on a lane that's wholly in its second half, counted in lanes.
-- There are as many decoys as letters, or as many as there's room for. They look like the other
-  signs, show letters that aren't in the word, and stand only where no legal route to the shop goes.
-  Common letters are likelier than rare ones, and they can repeat, as a word's do.
+- `--decoys` takes a whole number from 0 to 10, which may be more than the word has letters, and
+  needs `--word`. Without it, there are as many decoys as letters, or as many as there's room for.
+- Decoys look like the other signs, show letters that aren't in the word, and stand only where no
+  legal route to the shop goes. Common letters are likelier than rare ones, and they can repeat, as
+  a word's do.
+- If a given seed has no room for the decoys that were asked for, nothing is printed or saved, and
+  the message names `--decoys`. If the word doesn't fit either, it names just `--word`. With no
+  seed, one is picked that fits both.
 - A sign is a disc 5 mm across on its lane, one to a lane at most, and never on a driveway. A lane
   has room for one if it would touch no other lane, bridge, scenery or sign. Its letter is upright
   text, as large and as dark as the words under the small pictures.
@@ -62,6 +72,6 @@
   word?" The maze shrinks by less than a tenth to make room.
 - The boxes are empty on the maze's page, and nothing else there gives the word away, not even the
   order of the signs in its file. So a lost key can only be made again by someone who knows the
-  word.
+  word, and any `--decoys`.
 - The key's page has the word in its boxes, and the same signs. They cover its line, but no arrow.
 - Of seeds 1 to 100, at least 85 easy mazes take six letters, and at least 95 medium ones take ten.
