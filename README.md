@@ -36,7 +36,8 @@ sending the key to the same file as the maze, and with 3 if the word doesn't fit
 `-w` or `--word` takes 3 to 10 letters from A to Z, in either case, and puts them on signs along the
 lanes. The child picks each up the first time they drive over it, writes it in a box, and says the
 word at the counter. Every legal route spells it, and the shortest way that cuts a corner doesn't.
-Decoys stand on lanes that no route to the shop takes. The key has the word in its boxes.
+Decoys stand on lanes that no route to the shop takes. The key has the word in its boxes. A stuck
+child may have picked up decoys, so the maze's page tells them to rub out their letters.
 
 A word doesn't change a seed's maze, so it may not fit. Then nothing is printed or saved: try
 another seed or a shorter word, or leave out `--seed`, and one that fits is picked. Of seeds 1 to
@@ -118,7 +119,8 @@ Signs that failed one would stop the program. That a word ever fits is only test
 
 **Only tested, by running the command**
 - The key never replaces the maze, whether their files are named, linked to or redirected to.
-- A maze's page has the line for a stuck child once, and its key doesn't have it.
+- A maze's page has the line for a stuck child once, and its key doesn't have it. With a word, the
+  line says to rub out the letters.
 - A word that doesn't fit touches no file, and with no seed, another is tried.
 
 **Only tested, by opening a maze and a key of each level in Chromium**

@@ -37,6 +37,9 @@ test "--key saves the same maze with its route, which the maze's own page doesn'
 
 const advice = "Stuck, or going round in circles? Lift your pencil and begin again at START."
 
+const word_advice =
+  "Stuck, or going round in circles? Rub out your letters and begin again at START."
+
 test "a maze's page tells a stuck child what to do, once, and its key doesn't" with scenarios {
   set_time_limit(120s)
   arguments = each(
@@ -99,7 +102,8 @@ fn play(arguments: Str, word: Str) -> Int {
   expect run_command("{arguments} --out maze.svg --key key.svg") == CommandResult {}
   maze = read_file("maze.svg") else panic("the maze was saved")
   key = read_file("key.svg") else panic("the key was saved")
-  expect maze.count(advice) == 1 and not key.contains("Stuck")
+  expect maze.count("Stuck") == 1 and maze.contains(">{word_advice}</text>")
+  expect not key.contains("Stuck")
   expect_word_game(maze, key, word)
 }
 

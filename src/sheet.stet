@@ -121,8 +121,9 @@ fn page(
 
 pub fn maze_sheet(puzzle: Puzzle, caption: Str, hunt: Hunt? = none) -> Text {
   subtitle = "Drive to the farm shop, forward all the way. You'll need a loop to turn around!"
+  first_step = if hunt is none { "Lift your pencil" } else { "Rub out your letters" }
   advice: Html = """
-    <text x="1050" y="330" font-size="36">Stuck, or going round in circles? Lift your pencil and begin again at START.</text>
+    <text x="1050" y="330" font-size="36">Stuck, or going round in circles? {first_step} and begin again at START.</text>
 
     """
   game = hunt.map(hidden => Html.join([

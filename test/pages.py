@@ -11,6 +11,7 @@ from pathlib import Path
 from chromium import Chromium
 
 ADVICE = "Stuck, or going round in circles? Lift your pencil and begin again at START."
+WORD_ADVICE = "Stuck, or going round in circles? Rub out your letters and begin again at START."
 PROMPT = "Pick up each letter the first time you drive over it. What's the secret word?"
 RULES = [
     "Take any smooth turn.",
@@ -148,7 +149,7 @@ def check_page(browser, file, caption, word):
     paper, *shapes = browser.evaluate(SHAPES)
     assert is_near(paper["box"], [0, 0, 210, 297], 0.01), paper
     if file == "maze.svg":
-        check_line(ADVICE, paper, shapes)
+        check_line(WORD_ADVICE if word else ADVICE, paper, shapes)
     else:
         assert not any("Stuck" in shape["words"] for shape in shapes)
 

@@ -48,5 +48,5 @@ pin_pages hard 7 "1052034427 108704"
 pin_pages fiendish 0 "3978960752 142523"
 
 # A lost key has to have the same signs as its maze.
-pin_pages easy 1 "1142833613 47694" CARROT
-pin_pages medium 2 "1192560044 76767" STRAWBERRY
+pin_pages easy 1 "2044018956 47698" CARROT
+pin_pages medium 2 "2570197374 76771" STRAWBERRY
