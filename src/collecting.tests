@@ -85,7 +85,7 @@ fn lanes_between(careless: Graph, from: Int, to: Int) -> Int {
 }
 
 // Returns how many decoys there are.
-fn expect_signs_keep_the_rules(svg: Str, key_svg: Str, word: Str) -> Int {
+fn expect_signs_keep_the_rules(svg: Str, key_svg: Str, word: Str, wanted: Int?) -> Int {
   lanes = strokes(svg, "lanes")
   discs = read_signs(svg)
   shapes = measure(svg).pictures.flat_map(picture => picture)
@@ -103,7 +103,13 @@ fn expect_signs_keep_the_rules(svg: Str, key_svg: Str, word: Str) -> Int {
   expect last_at is some(at) and 2 * at >= key.size
 
   decoys = discs.filter(disc => not letters.has(disc))
-  expect decoys.size <= word.size and decoys.all(decoy => not word.contains(decoy.letter))
+  expect decoys.all(decoy => not word.contains(decoy.letter))
+  if wanted is some(count) {
+    expect decoys.size == count
+    return count
+  }
+
+  expect decoys.size <= word.size
   if decoys.size == word.size { return decoys.size }
 
   // There's no room for another, with a little to spare, on any lane that no route takes.
@@ -145,12 +151,20 @@ fn box_contents(svg: Str) -> List<Text> {
   })
 }
 
-// Returns how many decoys there are.
-pub fn expect_word_game(svg: Str, key_svg: Str, word: Str) -> Int {
+// The signs that show one of the word's letters, exactly as they're drawn.
+pub fn word_signs(svg: Str, word: Str) -> List<Text> {
+  sign_lines(svg)
+    .filter(line => word.chars.any(letter => line.contains(">{letter}</text>")))
+    .map(line => "{line}")
+    .sorted()
+}
+
+// Returns how many decoys there are. `wanted` is the number that was asked for, if any.
+pub fn expect_word_game(svg: Str, key_svg: Str, word: Str, wanted: Int? = none) -> Int {
   expect_signs_look_alike(svg)
   expect_key_shows_signs(svg, key_svg)
   expect box_contents(svg) == List.filled(word.size, "")
   expect box_contents(key_svg) == word.char_list().map(letter => "{letter}")
   expect not svg.upper_ascii().contains(word)
-  expect_signs_keep_the_rules(svg, key_svg, word)
+  expect_signs_keep_the_rules(svg, key_svg, word, wanted)
 }

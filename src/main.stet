@@ -2,7 +2,7 @@
 import cli
 import io
 import ./hunt { Hunt }
-import ./placing
+import ./placing { DecoyCount, Misfit }
 import ./puzzle { Puzzle }
 import ./search { Level }
 import ./sheet
@@ -13,14 +13,16 @@ data Options {
   level: Level = :medium,  // how large and hard it is
   seed: u64?,              // which maze to make; a random one if it's left out
   word: Word?,             // a secret word of 3 to 10 letters, to collect from signs on the way
+  decoys: DecoyCount?,     // how many extra signs to add, with letters that aren't in the word
   out: cli.File?,          // where to save the maze, in place of printing it
   key: cli.File?,          // also save the key, with arrows along the route
-}
+} where decoys is none or word is not none, "--decoys needs --word"
 
 Options is cli.Cli {
   level as "-l --level",
   seed as "-s --seed N",
   word as "-w --word WORD",
+  decoys as "-d --decoys N",
   out as "-o --out FILE",
   key as "-k --key FILE"
 }
@@ -29,7 +31,6 @@ Options is cli.Cli {
 const random_seeds = 1_000_000
 
 type KeyWouldReplaceMaze {}
-type WordDoesNotFit {}
 
 // Returns a seed, its puzzle and any word's signs. If the seed is left to us, we try until one
 // fits.
@@ -38,9 +39,13 @@ fn make_puzzle(options: Options) -> (u64, Puzzle, Hunt?) {
     seed = options.seed else u64(Random.below(random_seeds))
     puzzle = search.find_puzzle(options.level, seed)
     word = options.word else return (seed, puzzle, none)
-    hunt = placing.hide(puzzle, word, sheet.sign_radius_in(puzzle.maze.field), seed)
-    if hunt is not none { return (seed, puzzle, hunt) }
-    if options.seed is not none { fail WordDoesNotFit {} }
+    sign_radius = sheet.sign_radius_in(puzzle.maze.field)
+    hunt = placing.hide(puzzle, word, sign_radius, seed, options.decoys) catch misfit {
+      if options.seed is none { continue }
+      fail misfit
+    }
+
+    return (seed, puzzle, hunt)
   }
 }
 
@@ -71,9 +76,13 @@ fn main() -> u8 {
       io.Error(reason) => io.report(1, "tractor-maze: {reason}")
       KeyWouldReplaceMaze(_) =>
         io.report(2, "tractor-maze: --key is the maze's own file, so only the maze was saved")
-      WordDoesNotFit(_) => io.report(
+      Misfit(:word) => io.report(
         3,
         "tractor-maze: --word doesn't fit this maze, so try another seed or a shorter word",
+      )
+      Misfit(:decoys) => io.report(
+        3,
+        "tractor-maze: --decoys is more than this maze has room for, so try another seed or fewer",
       )
     }
   }

@@ -1,6 +1,6 @@
 // These tests run the real main on a simulated machine.
 import server/scenarios { CommandResult, read_file, run_command, write_file }
-import ./collecting { expect_word_game }
+import ./collecting { expect_word_game, word_signs }
 import ./tracing { attribute }
 
 fn with_tool(scene: fn()) { scenarios.run(main, autostart: false, scene) }
@@ -98,13 +98,13 @@ test "a file that can't be saved exits with 1" with scenarios {
 }
 
 // Runs the command, and returns how many decoys are on the pages that it saves.
-fn play(arguments: Str, word: Str) -> Int {
+fn play(arguments: Str, word: Str, decoys: Int? = none) -> Int {
   expect run_command("{arguments} --out maze.svg --key key.svg") == CommandResult {}
   maze = read_file("maze.svg") else panic("the maze was saved")
   key = read_file("key.svg") else panic("the key was saved")
   expect maze.count("Stuck") == 1 and maze.contains(">{word_advice}</text>")
   expect not key.contains("Stuck")
-  expect_word_game(maze, key, word)
+  expect_word_game(maze, key, word, decoys)
 }
 
 test "--word saves pages that keep the rules of the game" with scenarios {
@@ -160,6 +160,88 @@ test "a word that isn't 3 to 10 letters from A to Z is a wrong command line" wit
         stderr: "tractor-maze: --word must be 3 to 10 letters from A to Z (see --help)\n",
       }
 
+      expect read_file("maze.svg") is none
+    }
+  })
+}
+
+test "--decoys saves pages with that many, even if it's more than the word has letters"
+    with scenarios {
+  set_time_limit(120s)
+  with_tool(() => {
+    _ = play("--level easy --seed 1 --word CARROT --decoys 0", "CARROT", decoys: 0)
+    _ = play("--level easy --seed 1 -w egg -d 4", "EGG", decoys: 4)
+    _ = play("--seed 2 --word Pea --decoys 10", "PEA", decoys: 10)
+  })
+}
+
+test "the number of decoys moves no letter of the word, and always gives the same page"
+    with scenarios {
+  set_time_limit(120s)
+  with_tool(() => {
+    usual = word_signs(run_command("-l easy -s 3 -w CARROT").stdout, "CARROT")
+    expect usual.size == 6
+    for count in [0, 1, 7, 10] {
+      page = run_command("-l easy -s 3 -w CARROT -d {count}").stdout
+      expect word_signs(page, "CARROT") == usual
+      expect run_command("-l easy -s 3 -w carrot -d {count}").stdout == page
+    }
+  })
+}
+
+// Seed 1 has room for five. Seed 2 has lanes that the key doesn't use, but all are on other routes.
+test "decoys that don't fit the given seed exit with 3, and touch no file" with scenarios {
+  set_time_limit(120s)
+  asked = each("--seed 1 --decoys 6", "--seed 2 --decoys 1")
+  files = each("--key key.svg", "--out old.svg --key key.svg", "--out maze.svg --key old.svg")
+  with_tool(() => {
+    write_file("old.svg", "an earlier page")
+    expect run_command("--level easy --word CARROT {asked} {files}") == CommandResult {
+      exit_code: 3,
+      stderr: "tractor-maze: --decoys is more than this maze has room for, so try another seed or fewer\n",
+    }
+
+    expect read_file("maze.svg") is none and read_file("key.svg") is none
+    expect read_file("old.svg") == "an earlier page"
+  })
+}
+
+test "if the word doesn't fit, it gets the blame, whatever the decoys" with scenarios {
+  count = each(0, 10)
+  with_tool(() => {
+    expect run_command("--level easy --seed 215 --word BLACKTHORN --decoys {count} --key key.svg")
+      == CommandResult {
+        exit_code: 3,
+        stderr: "tractor-maze: --word doesn't fit this maze, so try another seed or a shorter word\n",
+      }
+
+    expect read_file("key.svg") is none
+  })
+}
+
+// Seed 215 has no room for the word, and seed 1 none for the sixth decoy.
+test "with no seed, one is picked that fits both the word and its decoys" with scenarios {
+  set_time_limit(120s)
+  with_tool(() => {
+    for seed in [215, 1, 3] { Random.below.answer_next(seed) }
+    _ = play("--level easy --word BLACKTHORN --decoys 6", "BLACKTHORN", decoys: 6)
+    expect read_file("maze.svg") == run_command("-l easy -s 3 -w BLACKTHORN -d 6").stdout
+  })
+}
+
+test "--decoys is a wrong command line without a word, or unless it's from 0 to 10" with scenarios {
+  with_tool(() => {
+    for arguments in [
+      "--decoys 0 --out maze.svg",
+      "-d 3",
+      "--word CARROT --decoys 11",
+      "--word CARROT --decoys few",
+      "--word CARROT --decoys -1 --out maze.svg",
+      "--word CARROT --decoys 2.5 --out maze.svg",
+      "--word CARROT --decoys",
+    ] {
+      result = run_command("--level easy --seed 1 {arguments}")
+      expect result.exit_code == 2 and result.stdout == "" and result.stderr.contains("--decoys")
       expect read_file("maze.svg") is none
     }
   })

@@ -10,9 +10,21 @@ import ./shortcuts { is_off_every_shortcut }
 import ./signs { Sign, Site, every_lane }
 import ./word { Word }
 
-// Places the word's signs and its decoys, or returns none if it doesn't fit.
-pub fn hide(puzzle: Puzzle, word: Word, sign_radius: F64, seed: u64) -> Hunt? {
-  hide_among(puzzle, word, sites_with_room(puzzle.maze, sign_radius), seed)
+pub type DecoyCount = Int where 0 <= it <= 10
+
+// What a maze has no room for.
+pub type Misfit = word | decoys
+
+// Places the word's signs and its decoys. With no `decoy_count`, there's a decoy for each letter
+// while there's room.
+pub fn hide(
+  puzzle: Puzzle,
+  word: Word,
+  sign_radius: F64,
+  seed: u64,
+  decoy_count: DecoyCount? = none,
+) -> Hunt {
+  hide_among(puzzle, word, sites_with_room(puzzle.maze, sign_radius), seed, decoy_count)
 }
 
 // At fiendish, a fork only has room on one branch. A decoy's lane gets it, or else a site that the
@@ -23,11 +35,17 @@ fn sites_with_room(maze: Maze, sign_radius: F64) -> List<Site> {
   room.sites(maze, spare + lanes.filter(site => not spare.has(site)), sign_radius)
 }
 
-fn hide_among(puzzle: Puzzle, word: Word, sites: [Site], seed: u64) -> Hunt? {
-  chosen = try best_chain(puzzle, sites, word.letters.size)
+fn hide_among(
+  puzzle: Puzzle,
+  word: Word,
+  sites: [Site],
+  seed: u64,
+  decoy_count: DecoyCount? = none,
+) -> Hunt {
+  chosen = best_chain(puzzle, sites, word.letters.size) else fail Misfit.word
   var rng = random.new(seed)
   var signs = List.filled_by(chosen.size, at => Sign { site: chosen[at], letter: word.letters[at] })
-  signs.append(decoys(puzzle.maze, word, sites, edit rng))
+  signs.append(decoys(puzzle.maze, word, sites, edit rng, decoy_count))
   scramble(edit signs, word, edit rng)
   hunt.judge(puzzle, word, signs) catch _ { panic("the signs were placed against the rules") }
 }
@@ -36,11 +54,19 @@ fn hide_among(puzzle: Puzzle, word: Word, sites: [Site], seed: u64) -> Hunt? {
 const letter_bag =
   "AAAAAAAABBCCCDDDDEEEEEEEEEEFFGGGHHHIIIIIIJKLLLLMMMNNNNNNOOOOOOPPPQRRRRRRSSSSSSTTTTTTUUUVWWXYYZ"
 
-fn decoys(maze: Maze, word: Word, sites: [Site], edit rng: Rng) -> List<Sign> {
+// It isn't enough to keep off the key: a decoy on a longer route would spoil that route's word.
+fn decoys(
+  maze: Maze,
+  word: Word,
+  sites: [Site],
+  edit rng: Rng,
+  wanted: DecoyCount? = none,
+) -> List<Sign> {
   spare = off_every_route(maze, sites)
+  count: Size = wanted else min(word.letters.size, spare.size)
+  if count > spare.size { fail Misfit.decoys }
   letters = letter_bag.char_list().filter(letter => not word.letters.has(letter))
-  rng.sample(spare, min(word.letters.size, spare.size))
-    .map(site => Sign { site, letter: letters[rng.below(letters.size)] })
+  rng.sample(spare, count).map(site => Sign { site, letter: letters[rng.below(letters.size)] })
 }
 
 // The signs are drawn in this order, which anyone can see by copying the page's text.

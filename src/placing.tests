@@ -5,7 +5,7 @@ import ./signs { collect }
 // Hides a word on the balloon's lanes that are marked with a #, and returns what the key collects.
 fn hide_on(text: Str, marks: Str) -> List<Sign>? {
   sites = signs_along(round_the_balloon, marks).map(sign => sign.site)
-  placed = try hide_among(balloon_puzzle, secret(text), sites, seed: 0)
+  placed = hide_among(balloon_puzzle, secret(text), sites, seed: 0) catch :word { return none }
   collect(placed.signs, placed.puzzle.key)
 }
 
@@ -30,8 +30,8 @@ test "one letter is off the shortcut, or the word doesn't fit" {
 
 test "easy seed 215 has seven lanes that every route meets in the same order" {
   cramped = find_puzzle(:easy, 215)
-  expect hide_among(cramped, secret("cabbage"), every_lane(cramped.maze), 215) is not none
-  expect hide_among(cramped, secret("broccoli"), every_lane(cramped.maze), 215) is none
+  _ = hide_among(cramped, secret("cabbage"), every_lane(cramped.maze), 215)
+  expect hide_among(cramped, secret("broccoli"), every_lane(cramped.maze), 215) fails Misfit.word
 }
 
 test "there's a decoy for each letter while there's room, and none shows a letter of the word" (
@@ -50,6 +50,23 @@ test "there's a decoy for each letter while there's room, and none shows a lette
   expect found.all(sign => sign.letter is 'A'..='Z' and not word.letters.has(sign.letter))
 }
 
+test "there are just as many decoys as are asked for, or else they don't fit" (seed: u64) {
+  maze = maze_along("E E")
+  word = secret("tea")
+  (room, wanted) = (each(0, 1, 4, 9, 10, 11), each(0, 1, 4, 10))
+  spare = signs_along("NE E E E E E E E E E E", "#".repeat(room)).map(sign => sign.site)
+  var rng = random.new(seed)
+  if wanted > room {
+    expect decoys(maze, word, every_lane(maze) + spare, edit rng, wanted) fails Misfit.decoys
+    return
+  }
+
+  found = decoys(maze, word, every_lane(maze) + spare, edit rng, wanted)
+  expect Set.of(found.map(sign => sign.site)).size == found.size and found.size == wanted
+  expect found.all(sign => spare.has(sign.site))
+  expect found.all(sign => sign.letter is 'A'..='Z' and not word.letters.has(sign.letter))
+}
+
 test "a decoy stands on a wrong turning, but not on a longer way to the shop" {
   var maze = maze_along("E E E E")
   maze.lay_track(maze.start, headings("NE E E SE E"))
@@ -58,6 +75,7 @@ test "a decoy stands on a wrong turning, but not on a longer way to the shop" {
   found = decoys(maze, secret("strawberry"), every_lane(maze), edit rng)
   expect Set.of(found.map(sign => sign.site))
     == Set.of(signs_along("E SE E", ".##").map(sign => sign.site))
+  expect decoys(maze, secret("strawberry"), every_lane(maze), edit rng, 3) fails Misfit.decoys
 }
 
 test "where a fork has room on just one branch, it goes to the wrong turning" {
@@ -72,6 +90,5 @@ test "where a fork has room on just one branch, it goes to the wrong turning" {
 test "the order of the signs doesn't spell the word, unless every order does" (seed: u64) {
   text = each("EGG", "HEN", "ZZZ")
   placed = hide_among(balloon_puzzle, secret(text), every_lane(balloon_puzzle.maze), seed)
-    else panic("it fits")
   expect (placed.signs.map(sign => sign.letter) == text.char_list()) == (text == "ZZZ")
 }
