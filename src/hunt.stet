@@ -30,6 +30,7 @@ spec fn spells(held: [Sign], word: Word) -> Bool { held.map(sign => sign.letter)
 
 pub fn judge(take puzzle: Puzzle, take word: Word, take signs: List<Sign>) -> Hunt {
   claim if succeeds { result.puzzle == old puzzle and result.word == old word }
+  claim if succeeds { result.signs == old signs }
 
   wanted = collect(signs, puzzle.key)
   if wanted.map(sign => sign.letter) != word.letters { fail Rejection.key_misspells_word }

@@ -24,7 +24,28 @@ pub fn hide(
   seed: u64,
   decoy_count: DecoyCount? = none,
 ) -> Hunt {
+  claim if succeeds and decoy_count is some(count) { has_decoys(result, word, count) }
+
+  // The number of decoys never moves a letter, since `word_signs` isn't told it.
+  claim if succeeds {
+    word_signs(puzzle, word, sites_with_room(puzzle.maze, sign_radius)) is some(own)
+      and shows_word_on(result, word, own)
+  }
+
   hide_among(puzzle, word, sites_with_room(puzzle.maze, sign_radius), seed, decoy_count)
+}
+
+// Besides a sign for each letter of the word, there are just this many, which show other letters.
+spec fn has_decoys(hidden: Hunt, word: Word, count: Int) -> Bool {
+  hidden.signs.size == word.letters.size + count
+    and hidden.signs.count(sign => not word.letters.has(sign.letter)) == count
+}
+
+// The word's letters are on all of these signs, and on no others.
+spec fn shows_word_on(hidden: Hunt, word: Word, own: [Sign]) -> Bool {
+  every sign: Sign {
+    own.has(sign) == (hidden.signs.has(sign) and word.letters.has(sign.letter))
+  }
 }
 
 // At fiendish, a fork only has room on one branch. A decoy's lane gets it, or else a site that the
@@ -42,12 +63,31 @@ fn hide_among(
   seed: u64,
   decoy_count: DecoyCount? = none,
 ) -> Hunt {
-  chosen = best_chain(puzzle, sites, word.letters.size) else fail Misfit.word
+  claim if succeeds and decoy_count is some(count) { has_decoys(result, word, count) }
+  claim if succeeds {
+    word_signs(puzzle, word, sites) is some(own) and shows_word_on(result, word, own)
+  }
+
+  spelling = word_signs(puzzle, word, sites) else fail Misfit.word
   var rng = random.new(seed)
-  var signs = List.filled_by(chosen.size, at => Sign { site: chosen[at], letter: word.letters[at] })
-  signs.append(decoys(puzzle.maze, word, sites, edit rng, decoy_count))
+  extras = decoys(puzzle.maze, word, sites, edit rng, decoy_count)
+  prove spelling.count(sign => not word.letters.has(sign.letter)) == 0
+  prove extras.count(sign => not word.letters.has(sign.letter)) == extras.size
+  spec added = extras.size
+  var signs = spelling + extras
+  prove signs.count(sign => not word.letters.has(sign.letter)) == added
   scramble(edit signs, word, edit rng)
+  prove signs.count(sign => not word.letters.has(sign.letter)) == added
   hunt.judge(puzzle, word, signs) catch _ { panic("the signs were placed against the rules") }
+}
+
+fn word_signs(puzzle: Puzzle, word: Word, sites: [Site]) -> List<Sign>? {
+  claim if result is some(own) {
+    own.size == word.letters.size and own.all(sign => word.letters.has(sign.letter))
+  }
+
+  chosen = try best_chain(puzzle, sites, word.letters.size)
+  List.filled_by(word.letters.size, at => Sign { site: chosen[at], letter: word.letters[at] })
 }
 
 // Letters are about as common here as in English, since a page of Qs and Zs would fool nobody.
@@ -62,6 +102,9 @@ fn decoys(
   edit rng: Rng,
   wanted: DecoyCount? = none,
 ) -> List<Sign> {
+  claim if succeeds and wanted is some(asked) { result.size == asked }
+  claim if succeeds { result.all(sign => not word.letters.has(sign.letter)) }
+
   spare = off_every_route(maze, sites)
   count: Size = wanted else min(word.letters.size, spare.size)
   if count > spare.size { fail Misfit.decoys }
@@ -71,6 +114,8 @@ fn decoys(
 
 // The signs are drawn in this order, which anyone can see by copying the page's text.
 fn scramble(edit signs: [Sign], word: Word, edit rng: Rng) {
+  claim is_permutation(signs, old signs)
+
   has_one_spelling = word.letters.all(letter => letter == word.letters[0])
   loop {
     rng.shuffle(edit signs)
