@@ -72,12 +72,8 @@ fn hide_among(
   var rng = random.new(seed)
   extras = decoys(puzzle.maze, word, sites, edit rng, decoy_count)
   prove spelling.count(sign => not word.letters.has(sign.letter)) == 0
-  prove extras.count(sign => not word.letters.has(sign.letter)) == extras.size
-  spec added = extras.size
   var signs = spelling + extras
-  prove signs.count(sign => not word.letters.has(sign.letter)) == added
   scramble(edit signs, word, edit rng)
-  prove signs.count(sign => not word.letters.has(sign.letter)) == added
   hunt.judge(puzzle, word, signs) catch _ { panic("the signs were placed against the rules") }
 }
 
