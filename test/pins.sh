@@ -32,12 +32,13 @@ pin fiendish 2 "53112556 29552"
 pin easy 47 "524098453 5614"
 pin hard 12 "3797888011 17770"
 
-# These sums cover every byte of both pages. A word may follow the sum.
+# These sums cover every byte of both pages. A word may follow the sum, and then its decoys.
 pin_pages() {
-  "$PROGRAM" --level "$1" --seed "$2" ${4:+--word "$4"} --out maze.svg --key key.svg
+  "$PROGRAM" --level "$1" --seed "$2" ${4:+--word "$4"} ${5:+--decoys "$5"} \
+    --out maze.svg --key key.svg
   sum=$(cat maze.svg key.svg | cksum)
   if [ "$sum" != "$3" ]; then
-    echo "a page of --level $1 --seed $2 ${4:-} has changed: the sum was $3, and is $sum" >&2
+    echo "a page of --level $1 --seed $2 ${4:-} ${5:-} has changed: the sum was $3, and is $sum" >&2
     exit 1
   fi
 }
@@ -50,3 +51,4 @@ pin_pages fiendish 0 "3978960752 142523"
 # A lost key has to have the same signs as its maze.
 pin_pages easy 1 "2044018956 47698" CARROT
 pin_pages medium 2 "2570197374 76771" STRAWBERRY
+pin_pages easy 1 "3800444759 45769" EGG 4

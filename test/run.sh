@@ -15,4 +15,9 @@ done
 # The largest seed keeps its maze. pins.sh does the same for other seeds, at every level.
 test "$(grep 'id="lanes"' medium.svg | cksum)" = "1569524395 6216"
 
+# The most signs that can be asked for, in the largest maze.
+"$PROGRAM" --level fiendish --seed 18446744073709551615 --word BLACKTHORN --decoys 10 \
+  --out most.svg --key key.svg
+for page in most.svg key.svg; do test "$(grep -c '><circle ' "$page")" = 20; done
+
 "$PROGRAM" --help | grep -q usage
