@@ -12,6 +12,7 @@ can lead into tracks that go round forever, so the maze's page tells a stuck chi
     tmp/main --level hard --out maze.svg --key key.svg   # a maze and its key
     tmp/main --level easy --seed 42 --key key.svg > maze.svg
     tmp/main --word carrot --out maze.svg --key key.svg  # with a secret word to collect
+    tmp/main --word carrot --decoys 4 > maze.svg         # and just four letters that aren't in it
 
 Each picture is an A4 page of SVG, which a browser can print. Its level and seed are at the foot,
 and make the same maze again. The key shows a route of the fewest lanes, with arrows along it. A
@@ -30,7 +31,8 @@ A page prints on one sheet with the browser's usual settings: at full size on A4
 papers and browsers aren't promised.
 
 It exits with 1 if a picture can't be written, with 2 for a wrong command line, which includes
-sending the key to the same file as the maze, and with 3 if the word doesn't fit the given seed.
+sending the key to the same file as the maze, and with 3 if the word or its decoys don't fit the
+given seed.
 
 ## A secret word
 `-w` or `--word` takes 3 to 10 letters from A to Z, in either case, and puts them on signs along the
@@ -43,6 +45,16 @@ A word doesn't change a seed's maze, so it may not fit. Then nothing is printed 
 another seed or a shorter word, or leave out `--seed`, and one that fits is picked. Of seeds 1 to
 100, every easy maze takes six letters and 93 take ten, and 97 medium ones take ten. The maze's page
 doesn't name the word, so keep a note of it if you may need to make the key again.
+
+`-d` or `--decoys` chooses how many decoys there are, from 0 to 10, and needs `--word`. With few, a
+child can unscramble the signs without driving, and with many, a young one may give up. Without it,
+there's one for each letter while there's room, which may mean none. The word's own signs stay where
+they are, whatever you choose. Keep a note of the number too, since the key needs it.
+
+The decoys may not fit either, and then nothing is printed or saved. In many mazes, nearly every
+lane is on some route to the shop: of seeds 1 to 100, 45 easy ones have room for a decoy and 34 for
+ten, and at medium it's 55 and 36. So it's easiest to leave out `--seed`, and have one picked that
+fits both.
 
 ## How it works
 Lanes are laid in the cells of a hidden honeycomb, so they always join smoothly (src/grid.stet,
@@ -87,6 +99,14 @@ Signs that failed one would stop the program. That a word ever fits is only test
 - The way of fewest lanes that ignores the turning rule misses one of the word's signs, and so does
   any that ties. Nothing is promised of a longer way that cuts a corner.
 
+**Proved of the signs that are placed, whenever they fit**
+
+That these are the signs that get drawn, each on a lane of its own, is only tested. So is finding
+the lanes that have room for a decoy.
+- If N decoys are asked for, there are exactly N signs more than the word has letters, and exactly N
+  show letters that aren't in it.
+- The word's letters are on the same signs, in the same places, however many decoys there are.
+
 **Checked on every run, by a count that's only tested**
 - Each level has the loops and forks in the table above. The tests keep their own copy of its
   numbers, and count again from the picture on a page of each level.
@@ -107,13 +127,17 @@ Signs that failed one would stop the program. That a word ever fits is only test
   driveways, and hides no other lane, junction, bridge, scenery, sign or arrow. The key collects the
   last in its second half. Decoys look like the rest, show other letters, and are as many as the
   word's letters or as there's room for. The boxes are empty, except on the key.
+- For some easy and medium pages with `--decoys`: the signs keep the same rules, but both pages have
+  just the decoys that were asked for. For one seed, the word's signs are drawn just where they are
+  without the option.
 - For every lane that the search could lay: a sign on it hides neither the tractor nor the shop.
 - For one page: the order and the colors of the layers.
 
 **Only tested, by running the search**
 - It finds a maze. It has no time limit, and tries again until it succeeds.
 - A seed always gives the same maze and key. test/pins.sh pins two or three seeds at each level,
-  every byte of both pages for one seed at each, and the same for two seeds with a word.
+  every byte of both pages for one seed at each, and the same for two seeds with a word and one
+  with `--decoys`.
 - At least 85 of easy seeds 1 to 100 take six letters, and 95 medium ones ten. slow/refusals.sh
   counts them, and the gate doesn't run it.
 
@@ -121,7 +145,7 @@ Signs that failed one would stop the program. That a word ever fits is only test
 - The key never replaces the maze, whether their files are named, linked to or redirected to.
 - A maze's page has the line for a stuck child once, and its key doesn't have it. With a word, the
   line says to rub out the letters.
-- A word that doesn't fit touches no file, and with no seed, another is tried.
+- If a word or its decoys don't fit, no file is touched, and with no seed, another is tried.
 
 **Only tested, by opening a maze and a key of each level in Chromium**
 
