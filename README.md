@@ -122,11 +122,12 @@ the lanes that have room for a decoy.
   The key is one smooth line of the fewest lanes, which keeps to the left, goes over and under the
   right bridges, and is blue just where it comes back. Its red and its blue arrows all point
   forward.
-- For a page of each level with a word: the signs as they're drawn keep the two rules above, and the
-  lanes, bridges, scenery and route are those without it. Each sign is alone on its lane, off the
-  driveways, and hides no other lane, junction, bridge, scenery, sign or arrow. The key collects the
-  last in its second half. Decoys look like the rest, show other letters, and are as many as the
-  word's letters or as there's room for. The boxes are empty, except on the key.
+- For a page of each level with a word: the signs as they're drawn keep the two rules that are
+  checked on every run with a word, and the lanes, bridges, scenery and route are those without it.
+  Each sign is alone on its lane, off the driveways, and hides no other lane, junction, bridge,
+  scenery, sign or arrow. The key collects the last in its second half. Decoys look like the rest,
+  show other letters, and are as many as the word's letters or as there's room for. The boxes are
+  empty, except on the key.
 - For some easy and medium pages with `--decoys`: the signs keep the same rules, but both pages have
   just the decoys that were asked for. For one seed, the word's signs are drawn just where they are
   without the option.
