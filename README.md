@@ -66,8 +66,9 @@ A word's signs go on afterward, where there's room (word.stet, room.stet and pla
 have a judge of their own (signs.stet, shortcuts.stet and hunt.stet).
 
 ## What's proved and what's tested
-The proofs are about the maze's plan of lanes, and not about its picture. They say what's true of
-any maze that the judge accepts, and not that it ever accepts one.
+The proofs are about the plan of lanes and signs. That the pages show that plan is only tested. So
+is finding a maze, and finding room for a word and its decoys: the proofs say what's true of those
+that are found, and not that a seed is only refused when it has no room.
 
 **Proved of every move**
 - The moves that the program allows are exactly those along one lane that starts straight ahead of
@@ -93,19 +94,18 @@ would stop the program.
 
 **Checked on every run with a word, by checks that are proved to let nothing wrong through**
 
-Signs that failed one would stop the program. That a word ever fits is only tested.
+Signs that failed one would stop the program.
 - Every legal route to the shop, however far it wanders, collects the same signs in the same order,
   and they spell exactly the word. So it collects no decoy.
-- The way of fewest lanes that ignores the turning rule misses one of the word's signs, and so does
-  any that ties. Nothing is promised of a longer way that cuts a corner.
+- The way of fewest lanes that ignores the turning rule misses at least one of the word's signs, and
+  so does any that ties. A longer way that cuts a corner can often collect them all, so a child who
+  knows the word may still have broken the rule.
 
-**Proved of the signs that are placed, whenever they fit**
-
-That these are the signs that get drawn, each on a lane of its own, is only tested. So is finding
-the lanes that have room for a decoy.
-- If N decoys are asked for, there are exactly N signs more than the word has letters, and exactly N
-  show letters that aren't in it.
-- The word's letters are on the same signs, in the same places, however many decoys there are.
+**Proved of the decoys, whenever they fit**
+- If you ask for N decoys, there's a sign for each letter of the word and exactly N more, whose
+  letters aren't in it. That each has a lane to itself is only tested.
+- For the same maze and word, the word's letters stay in the same places, however many decoys there
+  are.
 
 **Checked on every run, by a count that's only tested**
 - Each level has the loops and forks in the table above. The tests keep their own copy of its
