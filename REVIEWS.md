@@ -1,5 +1,48 @@
 # Reviews
 
+## 2027-01-08, a second look after `--decoys`
+**One bug found.**
+
+### Bug: some mazes' pages spell the secret word from top to bottom
+- **Input:** `--level easy --seed 338 --word CARROT`
+- **The right answer:** a page that doesn't show the word to a child who hasn't driven. NOTES.md
+  says that the boxes are empty "and nothing else there gives the word away". The ticket for
+  `--word` asked for that too, since the word is how the shop tells who has solved the maze.
+- **What it did:** it exits with 0 and no warning. The page has just six signs, and reading down it
+  they are C, A, R, R, O and T, each at least 12 mm below the last. There's nothing to unscramble.
+- **How often:** with CARROT, 10 of easy seeds 1 to 500, such as 191 and 340. With
+  `--word PEA --decoys 0`, 13 of easy seeds 1 to 100. It also happens with long words, as in
+  `--level easy --seed 135155 --word STRAWBERRY`, and at other levels, as in
+  `--level medium --seed 638793 --word APPLE`. It was only seen on pages with no decoy, which about
+  half of easy and medium seeds give by default.
+
+### For the owner to decide
+**Is it all right that a seed is, very rarely, refused a word that fits?** README.md names this gap,
+and the ticket only asked that refusals be rare, so it isn't counted as a bug.
+`--level easy --seed 959456 --word PEA` exits with 3 and suggests a shorter word, though there's
+none. Yet signs on the key's 7th, 12th and 25th lanes have room and keep the rules: every legal
+route spells PEA, and of the two shortest ways that cut a corner, one misses P and E and the other
+misses A. It was the only such seed among 5,000 easy ones.
+
+### What was tried
+- 7,000 runs with random seeds of up to 64 bits, words of every length, and `--decoys` left out or
+  from 2 to 9: 5,000 easy, 1,500 medium, 350 hard and 150 fiendish. None panicked. The slowest maze,
+  fiendish seed 977579, takes 12 s on an idle machine.
+- The 5,326 that weren't refused were read back from their shapes. Every legal route spells the
+  word, no shortest way that cuts a corner does, in lanes or by distance, and the decoys are as many
+  as were asked for. Each key is legal and of the fewest lanes, is blue just where it comes back,
+  goes over the right bridges, and has every arrow pointing forward.
+- Whether refusals are true, by measuring the room separately, for all 57 refused words and for 250
+  of the refusals of decoys. Allowing for the 0.2 mm that's kept round a sign, only the seed above
+  had room.
+- Four earlier versions were built and compared with this one, on 100 seeds across the levels. Even
+  the first has the same tracks, bridges, scenery and key. Pages are byte for byte as they were
+  before `--word` and before `--decoys`, apart from the new line for a stuck child.
+- Saving to hard links, links to a file that isn't there yet, linked folders, and names that are 255
+  bytes long or aren't UTF-8. A write cut short by a size limit, which keeps the old page. Printing
+  to a socket and to a slow pipe that doesn't block. Joined, repeated and empty options.
+- An easy maze, a medium one with the largest seed, and a hard key were looked at in Chromium.
+
 ## 2027-01-08, after `--decoys`
 **No bug found.**
 
