@@ -159,6 +159,34 @@ pub fn word_signs(svg: Str, word: Str) -> List<Text> {
     .sorted()
 }
 
+// Tries each sign that could be read next. Each is a letter, and how far along the page it is.
+fn can_read(word: Str, unread: [(Text, F64)]) -> Bool {
+  if word.is_empty() { return true }
+  for at, (letter, millimeters) in unread {
+    // The file's numbers are in hundredths of a millimeter, so this is under 5.
+    is_next = unread.all(other => millimeters - other.1 < 4.995)
+    if is_next
+        and word.starts_with(letter)
+        and can_read(word[1..], unread[..at] + unread[at + 1..]) {
+      return true
+    }
+  }
+
+  false
+}
+
+// Whether the word's own signs can be read as the word, down the page or across it.
+pub fn page_spells(svg: Str, word: Str) -> Bool {
+  signs = word_signs(svg, word).map(line => {
+    [x, y] = between(line, "translate(", ")").words().map(text => number(text) / 10.0)
+      else panic("a sign has a center")
+    (between(line.cut_text("<text").1 else "", ">", "<"), x, y)
+  })
+
+  can_read(word, signs.map(((letter, _, y)) => (letter, y)))
+    or can_read(word, signs.map(((letter, x, _)) => (letter, x)))
+}
+
 // Returns how many decoys there are. `wanted` is the number that was asked for, if any.
 pub fn expect_word_game(svg: Str, key_svg: Str, word: Str, wanted: Int? = none) -> Int {
   expect_signs_look_alike(svg)

@@ -1,6 +1,6 @@
 // These tests run the real main on a simulated machine.
 import server/scenarios { CommandResult, read_file, run_command, write_file }
-import ./collecting { expect_word_game, word_signs }
+import ./collecting { expect_word_game, page_spells, word_signs }
 import ./tracing { attribute }
 
 fn with_tool(scene: fn()) { scenarios.run(main, autostart: false, scene) }
@@ -114,6 +114,21 @@ test "--word saves pages that keep the rules of the game" with scenarios {
     expect play("--level easy --seed 2 -w egg", "EGG") == 0
     expect play("--seed 2 --word Strawberry", "STRAWBERRY") == 10
     _ = play("--level easy --word BLACKTHORN", "BLACKTHORN")
+  })
+}
+
+test "where the most even signs would spell the word down or across the page, they're moved"
+    with scenarios {
+  set_time_limit(120s)
+  (arguments, word, decoys) = each(
+    ("--level easy --seed 338", "CARROT", 0),
+    ("--level easy --seed 35", "APPLE", 0),
+    ("--seed 638793 --decoys 0", "APPLE", 0),
+    ("--level easy --seed 37", "CARROT", 6),
+  )
+  with_tool(() => {
+    expect play("{arguments} --word {word}", word) == decoys
+    expect not page_spells(read_file("maze.svg") else panic("the maze was saved"), word)
   })
 }
 
