@@ -39,8 +39,7 @@ fn make_puzzle(options: Options) -> (u64, Puzzle, Hunt?) {
     seed = options.seed else u64(Random.below(random_seeds))
     puzzle = search.find_puzzle(options.level, seed)
     word = options.word else return (seed, puzzle, none)
-    sign_radius = sheet.sign_radius_in(puzzle.maze.field)
-    hunt = placing.hide(puzzle, word, sign_radius, seed, options.decoys) catch misfit {
+    hunt = placing.hide(puzzle, word, seed, options.decoys) catch misfit {
       if options.seed is none { continue }
       fail misfit
     }

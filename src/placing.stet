@@ -4,6 +4,7 @@ import random { Rng }
 import ./grid { Pose }
 import ./hunt { Hunt }
 import ./maze { Maze }
+import ./meadow { sign_radius_in }
 import ./puzzle { Puzzle }
 import ./room
 import ./shortcuts { is_off_every_shortcut }
@@ -17,22 +18,18 @@ pub type Misfit = word | decoys
 
 // Places the word's signs and its decoys. With no `decoy_count`, there's a decoy for each letter
 // while there's room.
-pub fn hide(
-  puzzle: Puzzle,
-  word: Word,
-  sign_radius: F64,
-  seed: u64,
-  decoy_count: DecoyCount? = none,
-) -> Hunt {
+pub fn hide(puzzle: Puzzle, word: Word, seed: u64, decoy_count: DecoyCount? = none) -> Hunt {
   claim if succeeds and decoy_count is some(count) { has_decoys(result, word, count) }
 
   // The number of decoys never moves a letter, since `word_signs` isn't told it.
   claim if succeeds {
-    word_signs(puzzle, word, sites_with_room(puzzle.maze, sign_radius)) is some(own)
+    word_signs(puzzle, word, sites_with_room(puzzle.maze, sign_radius_in(puzzle.maze.field)))
+        is some(own)
       and shows_word_on(result, word, own)
   }
 
-  hide_among(puzzle, word, sites_with_room(puzzle.maze, sign_radius), seed, decoy_count)
+  sites = sites_with_room(puzzle.maze, sign_radius_in(puzzle.maze.field))
+  hide_among(puzzle, word, sites, seed, decoy_count)
 }
 
 // Besides a sign for each letter of the word, there are just this many, which show other letters.

@@ -1,7 +1,7 @@
+import ./meadow { sign_radius_in }
 import ./measuring
 import ./samples { maze_along, over_the_bridge, round_the_balloon, signs_along }
 import ./search { Level, find_puzzle }
-import ./sheet { sign_radius_in }
 import ./signs { every_lane }
 import ./tracing { strokes, width }
 

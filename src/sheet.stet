@@ -1,12 +1,11 @@
 // Puts a puzzle on a sheet of A4, whose units are tenths of a millimeter.
 import markup
-import vectors { vec2 }
 import ./curves { Point }
 import ./drawing
 import ./hunt { Hunt }
-import ./maze { Field, Maze }
+import ./maze { Maze }
+import ./meadow { fit, full_meadow, meadow_corner, short_meadow, sign_center, sign_radius }
 import ./puzzle { Puzzle }
-import ./room
 import ./scenery { scenery }
 
 // Three small pictures that teach the turning rule.
@@ -17,42 +16,12 @@ const rules: Html = embed "art/rules.svg"
 const print_style: Html =
   `<style>@page { margin: 0 } @media print { :root { width: 100%; max-height: 100% } }</style>`
 
-// The patch of grass that the maze is drawn on. It's shorter when a word's boxes go under it.
-const meadow_corner = vec2(100.0, 370.0)
-const full_meadow = vec2(1900.0, 2220.0)
-const short_meadow = vec2(1900.0, 2030.0)
-
-// How far the grass reaches beyond the centers of the outermost cells, in the maze's own units.
-const margin_before = vec2(100.0, 150.0)
-const margin_after = vec2(100.0, 100.0)
-
-// Takes the maze's own units to the page's.
-data Fit { origin: Point, scale: F64 }
-
-// Centers the field in the meadow, as large as it will go.
-fn fit(field: Field, meadow_size: Point) -> Fit {
-  size = margin_before + curves.extent(field) + margin_after
-  scale = min(meadow_size.x / size.x, meadow_size.y / size.y)
-  Fit { origin: meadow_corner + (meadow_size - size * scale) * 0.5 + margin_before * scale, scale }
-}
-
-fn Fit.transform(self) -> Text {
-  "translate({curves.coordinates(@origin)}) scale({@scale.to_fixed(4)})"
-}
-
-// A sign is the same size on the page at every level: just large enough for a W, inside its rim.
-const sign_radius = 25.0
 const sign_rim = 2.0
-
-// The same radius, in the units of a maze on this field.
-pub fn sign_radius_in(field: Field) -> F64 { sign_radius / fit(field, short_meadow).scale }
 
 // The signs are drawn over the key's line, so that it doesn't cross out their letters.
 fn drawn_signs(hunt: Hunt) -> Html {
-  Fit { origin, scale } = fit(hunt.puzzle.maze.field, short_meadow)
-  Html.join(
-    hunt.signs.map(sign => drawn_sign(sign.letter, origin + room.center(sign.site) * scale))
-  )
+  field = hunt.puzzle.maze.field
+  Html.join(hunt.signs.map(sign => drawn_sign(sign.letter, sign_center(field, sign.site))))
 }
 
 fn drawn_sign(letter: Char, at: Point) -> Html {

@@ -1,7 +1,10 @@
 // These tests make real puzzles, and then judge the finished pages by their shapes alone.
 import graph
+import vectors { vec2 }
 import ./collecting { expect_word_game }
 import ./layout { first_track }
+import ./maze { Field }
+import ./meadow { sign_radius_in }
 import ./measuring { around, measure }
 import ./samples { headings, maze_along, over_the_bridge, pose, round_the_balloon, secret }
 import ./search { Level, find_puzzle }
@@ -284,7 +287,7 @@ test "whatever the seed, the lanes, the tractor and the shop are on the meadow, 
 test "at every level, a word keeps the rules, and only shrinks the maze, by less than a tenth" {
   set_time_limit(300s)
   puzzle = find_puzzle(each(Level.all), 3)
-  hidden = placing.hide(puzzle, secret("quince"), sign_radius_in(puzzle.maze.field), 3)
+  hidden = placing.hide(puzzle, secret("quince"), 3)
   (maze_page, key_page) = (maze_sheet(puzzle, "", hidden), key_sheet(puzzle, "", hidden))
   _ = expect_word_game(maze_page, key_page, "QUINCE")
 
