@@ -176,7 +176,7 @@ fn can_read(word: Str, unread: [(Text, F64)]) -> Bool {
 }
 
 // Whether the word's own signs can be read as the word, down the page or across it.
-pub fn page_spells(svg: Str, word: Str) -> Bool {
+fn page_spells(svg: Str, word: Str) -> Bool {
   signs = word_signs(svg, word).map(line => {
     [x, y] = between(line, "translate(", ")").words().map(text => number(text) / 10.0)
       else panic("a sign has a center")
@@ -194,5 +194,6 @@ pub fn expect_word_game(svg: Str, key_svg: Str, word: Str, wanted: Int? = none) 
   expect box_contents(svg) == List.filled(word.size, "")
   expect box_contents(key_svg) == word.char_list().map(letter => "{letter}")
   expect not svg.upper_ascii().contains(word)
+  expect not page_spells(svg, word) or Set.of(word.char_list()).size == 1
   expect_signs_keep_the_rules(svg, key_svg, word, wanted)
 }

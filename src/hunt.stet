@@ -1,6 +1,7 @@
 // The judge of a secret word's signs. Only signs that pass it become a Hunt, and can be drawn.
 import ./grid { Pose }
 import ./puzzle { Puzzle }
+import ./reading { keeps_secret, marks_of }
 import ./routes { is_route }
 import ./shortcuts { is_off_every_shortcut, is_shortcut, misses }
 import ./signs { Sign, always_collects, collect, collected }
@@ -25,6 +26,8 @@ pub type Hunt {
       any sign in collected(@signs, @puzzle.key) { misses(sign.site, way) }
     }
   }
+  claim keeps_secret(marks_of(@puzzle.maze.field, collect(@signs, @puzzle.key), :down), @word)
+  claim keeps_secret(marks_of(@puzzle.maze.field, collect(@signs, @puzzle.key), :across), @word)
 
 spec fn spells(held: [Sign], word: Word) -> Bool { held.map(sign => sign.letter) == word.letters }
 
