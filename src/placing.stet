@@ -109,11 +109,10 @@ fn decoys(
 fn scramble(edit signs: [Sign], word: Word, edit rng: Rng) {
   claim is_permutation(signs, old signs)
 
-  has_one_spelling = word.letters.all(letter => letter == word.letters[0])
   loop {
     rng.shuffle(edit signs)
     shown = signs.map(sign => sign.letter).filter(letter => word.letters.has(letter))
-    if shown != word.letters or has_one_spelling { return }
+    if shown != word.letters or word.is_one_letter() { return }
   }
 }
 

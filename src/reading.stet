@@ -34,3 +34,87 @@ pub spec fn keeps_secret(marks: [Mark], word: Word) -> Bool {
     if is_reading(marks, order) { order.map(mark => mark.letter) != word.letters }
   }
 }
+
+pub fn can_be_read_before(position: Int, other: Int) -> Bool { position - other < 500 }
+
+// Signs with the same letter can stand in for each other, so it isn't enough to find two that are
+// out of order. Some line has to have a sign that the word's start needs 5 mm beyond it, and one
+// that the rest needs on it or before it.
+pub fn gives_away(marks: [Mark], word: Word) -> Bool {
+  claim if not result { keeps_secret(marks, word) }
+
+  if word.is_one_letter() { return false }
+  for cut in 1..word.letters.size {
+    for line in marks.map(mark => mark.position) {
+      early = marks.filter(mark => can_be_read_before(mark.position, line))
+      late = marks.filter(mark => mark.position > line)
+      first = letter_short(early, word.letters[..cut]) else continue
+      second = letter_short(late, word.letters[cut..]) else continue
+      prove every order: [Mark] {
+        if is_reading(marks, order) { order.map(mark => mark.letter) != word.letters }
+      } by {
+        one_side_has_enough(marks, order, cut, line, first, second)
+      }
+
+      return false
+    }
+  }
+
+  true
+}
+
+// One of these letters that there aren't enough marks for.
+fn letter_short(marks: [Mark], letters: [Char]) -> Char? {
+  claim if result is some(short) { not has_enough(marks, letters, short) }
+
+  letters.first_where(wanted => {
+    marks.count(mark => mark.letter == wanted) < letters.count(letter => letter == wanted)
+  })
+}
+
+spec fn has_enough(marks: [Mark], letters: [Char], wanted: Char) -> Bool {
+  marks.count(mark => mark.letter == wanted) >= letters.count(letter => letter == wanted)
+}
+
+proof fn one_side_has_enough(
+  marks: [Mark],
+  order: [Mark],
+  cut: Size,
+  line: Int,
+  first: Char,
+  second: Char,
+) {
+  require is_reading(marks, order), cut <= order.size
+
+  claim has_enough(
+    marks.filter(mark => mark.position - line < 500),
+    order.map(mark => mark.letter)[..cut],
+    first,
+  )
+    or has_enough(
+      marks.filter(mark => mark.position > line),
+      order.map(mark => mark.letter)[cut..],
+      second,
+    )
+
+  prove order == order[..cut] + order[cut..]
+  prove order.map(mark => mark.letter)[..cut] == order[..cut].map(mark => mark.letter)
+  prove order.map(mark => mark.letter)[cut..] == order[cut..].map(mark => mark.letter)
+
+  if order[..cut].all(mark => mark.position - line < 500) {
+    prove order[..cut].count(mark => mark.letter == first)
+      == order[..cut].count(mark => mark.position - line < 500 and mark.letter == first)
+    prove order[..cut].count(mark => mark.letter == first)
+      <= order.count(mark => mark.position - line < 500 and mark.letter == first)
+    prove order[..cut].count(mark => mark.letter == first)
+      <= marks.count(mark => mark.position - line < 500 and mark.letter == first)
+  } else {
+    prove order[cut..].all(mark => mark.position > line)
+    prove order[cut..].count(mark => mark.letter == second)
+      == order[cut..].count(mark => mark.position > line and mark.letter == second)
+    prove order[cut..].count(mark => mark.letter == second)
+      <= order.count(mark => mark.position > line and mark.letter == second)
+    prove order[cut..].count(mark => mark.letter == second)
+      <= marks.count(mark => mark.position > line and mark.letter == second)
+  }
+}

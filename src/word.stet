@@ -1,6 +1,8 @@
 // A secret word: 3 to 10 letters from A to Z, which are kept in capitals.
 pub type Word { pub readonly letters: List<Char> }
 
+pub fn Word.is_one_letter(self) -> Bool { @letters.all(letter => letter == @letters[0]) }
+
 pub Word is Shown {
   fn text(self) -> Text { @letters.map(letter => "{letter}").join("") }
 }
