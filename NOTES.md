@@ -29,6 +29,9 @@
 12. A word never changes the maze, or hides a junction or a bridge.
 13. A page that's made with `--decoys N` has exactly N decoys.
 14. The number of decoys never moves a letter of the word.
+15. The word's signs never spell it down or across the page, unless its letters are all alike. That
+    goes by their centers, from top to bottom or from left to right, and ignores decoys. Two that
+    are less than 5 mm apart in that direction may be read in either order.
 
 ## Other rules
 - There are four levels: easy, medium, hard and fiendish. Each fits one page.
@@ -54,7 +57,7 @@
 - Without `--word`, both pages are byte for byte what they were before there was such an option.
 - A level, seed, word and `--decoys` always give the same signs, whichever case the word is typed
   in.
-- Each letter of the word has one sign. They're spread along the key as evenly as the maze allows,
+- Each letter of the word has one sign. They're spread along the key as evenly as the rules allow,
   and it collects the last on a lane that's wholly in its second half, counted in lanes.
 - `--decoys` takes a whole number from 0 to 10, which may be more than the word has letters, and
   needs `--word`. Without it, there are as many decoys as letters, or as many as there's room for.
@@ -70,8 +73,9 @@
 - With a word, both pages have a row of boxes under the meadow, one for each letter and at least 8
   mm square, and this line: "Pick up each letter the first time you drive over it. What's the secret
   word?" The maze shrinks by less than a tenth to make room.
-- The boxes are empty on the maze's page, and nothing else there gives the word away, not even the
-  order of the signs in its file. So a lost key can only be made again by someone who knows the
-  word, and any `--decoys`.
+- The boxes are empty on the maze's page. It doesn't name the word, and the order of the signs in its
+  file doesn't spell it. So a lost key can only be made again by someone who knows the word, and any
+  `--decoys`.
 - The key's page has the word in its boxes, and the same signs. They cover its line, but no arrow.
-- Of seeds 1 to 100, at least 85 easy mazes take six letters, and at least 95 medium ones take ten.
+- Of seeds 1 to 100, at least 85 easy mazes take six letters, at least 95 take EGG, and at least 95
+  medium ones take ten letters.

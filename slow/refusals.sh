@@ -17,3 +17,4 @@ at_least() {
 
 at_least 85 easy CARROT
 at_least 95 medium STRAWBERRY
+at_least 95 easy EGG

@@ -1,13 +1,17 @@
 // The judge of a secret word's signs. Only signs that pass it become a Hunt, and can be drawn.
 import ./grid { Pose }
 import ./puzzle { Puzzle }
-import ./reading { keeps_secret, marks_of }
+import ./reading { gives_away, keeps_secret, marks_of }
 import ./routes { is_route }
 import ./shortcuts { is_off_every_shortcut, is_shortcut, misses }
 import ./signs { Sign, always_collects, collect, collected }
 import ./word { Word }
 
-pub type Rejection = key_misspells_word | routes_disagree | shortcut_collects_word
+pub type Rejection =
+  | key_misspells_word
+  | routes_disagree
+  | shortcut_collects_word
+  | page_spells_word
 
 // `signs` holds the decoys too. Nothing marks them out, so a page can't draw them differently.
 pub type Hunt {
@@ -38,9 +42,14 @@ pub fn judge(take puzzle: Puzzle, take word: Word, take signs: List<Sign>) -> Hu
   wanted = collect(signs, puzzle.key)
   if wanted.map(sign => sign.letter) != word.letters { fail Rejection.key_misspells_word }
   if not always_collects(puzzle.maze, signs, wanted) { fail Rejection.routes_disagree }
-  for sign in wanted {
-    if is_off_every_shortcut(puzzle.maze, sign.site) { return Hunt { puzzle, word, signs } }
+  if not wanted.any(sign => is_off_every_shortcut(puzzle.maze, sign.site)) {
+    fail Rejection.shortcut_collects_word
   }
 
-  fail Rejection.shortcut_collects_word
+  if gives_away(marks_of(puzzle.maze.field, wanted, :down), word)
+      or gives_away(marks_of(puzzle.maze.field, wanted, :across), word) {
+    fail Rejection.page_spells_word
+  }
+
+  Hunt { puzzle, word, signs }
 }

@@ -5,8 +5,9 @@ fn judge_balloon(text: Str, letters: Str) -> Hunt {
 }
 
 test "signs that every route collects and the shortcut doesn't make a hunt" {
-  letters = each("E.G........G", "E.....G....G", "EGG")
-  expect judge_balloon("egg", letters).signs == signs_along(round_the_balloon, letters)
+  (text, letters) =
+    each(("zzz", "Z.Z........Z"), ("zzz", "Z.....Z....Z"), ("zzz", "ZZZ"), ("hen", "H......E...N"))
+  expect judge_balloon(text, letters).signs == signs_along(round_the_balloon, letters)
 }
 
 test "signs are rejected if the key collects anything but the word" {
@@ -22,4 +23,9 @@ test "signs are rejected if another route collects them in another order" {
 
 test "signs are rejected if the shortcut collects them all" {
   expect judge_balloon("hen", "HE.........N") fails Rejection.shortcut_collects_word
+}
+
+// The first are level with each other, and the second go from left to right.
+test "signs are rejected if they spell the word down the page or across it" {
+  expect judge_balloon("hen", each("H.E........N", "HE..N")) fails Rejection.page_spells_word
 }

@@ -3,9 +3,10 @@ import graph
 import random { Rng }
 import ./grid { Pose }
 import ./hunt { Hunt }
-import ./maze { Maze }
+import ./maze { Field, Maze }
 import ./meadow { sign_radius_in }
 import ./puzzle { Puzzle }
+import ./reading { Sweep, gives_away, is_small_move, marks_of, position }
 import ./room
 import ./shortcuts { is_off_every_shortcut }
 import ./signs { Sign, Site, every_lane }
@@ -79,8 +80,11 @@ fn word_signs(puzzle: Puzzle, word: Word, sites: [Site]) -> List<Sign>? {
     own.size == word.letters.size and own.all(sign => word.letters.has(sign.letter))
   }
 
-  chosen = try best_chain(puzzle, sites, word.letters.size)
-  List.filled_by(word.letters.size, at => Sign { site: chosen[at], letter: word.letters[at] })
+  spell(word, try best_sites(puzzle, word, sites))
+}
+
+fn spell(word: Word, sites: [Site]) -> List<Sign> {
+  List.filled_by(word.letters.size, at => Sign { site: sites[at], letter: word.letters[at] })
 }
 
 // Letters are about as common here as in English, since a page of Qs and Zs would fool nobody.
@@ -166,39 +170,101 @@ fn find_stops(puzzle: Puzzle, sites: [Site]) -> List<Stop> {
   stops.sorted_by(stop => stop.step)
 }
 
+// What a word's signs are spread along. `lanes` is the length of the key.
+data Course { field: Field, stops: List<Stop>, homeward: Set<Pose>, lanes: Int }
+
+// For each letter, the stops that it may take, by their places in the list.
+type Choices = List<List<Int>>
+
 // Stops that every route meets in the same order, by their places in the list. `unevenness` adds up
 // the squares of the gaps along the key, so it's least when they're all alike.
 data Chain { stops: List<Int>, unevenness: Int, is_off_shortcuts: Bool }
 
 // The most evenly spread sites that keep the rules, in the order that they're collected.
-fn best_chain(puzzle: Puzzle, sites: [Site], size: Int) -> List<Site>? {
-  stops = find_stops(puzzle, sites)
-  homeward = homeward_poses(puzzle.maze)
-  var chains = List.filled_by(stops.size, at => Chain {
+fn best_sites(puzzle: Puzzle, word: Word, sites: [Site]) -> List<Site>? {
+  course = Course {
+    field: puzzle.maze.field,
+    stops: find_stops(puzzle, sites),
+    homeward: homeward_poses(puzzle.maze),
+    lanes: puzzle.key.size - 1,
+  }
+
+  best = try course.best_chain(word, List.filled(word.letters.size, course.stops_where(_ => true)))
+  best.stops.map(at => course.stops[at].site)
+}
+
+fn Course.stops_where(self, is_wanted: fn(Stop) -> Bool) -> List<Int> {
+  List.filled_by(@stops.size, at => at).filter(at => is_wanted(@stops[at]))
+}
+
+// Tries the most even chain that's left, until one has no fault. Each that fails rules out all that
+// share its fault, since a word such as AAAAAAAAAB can have millions of those.
+fn Course.best_chain(self, word: Word, choices: Choices) -> Chain? {
+  var waiting: List<(Chain, Choices)> = [(try @evenest(choices), choices)]
+  loop {
+    (chain, allowed) = waiting.remove(try waiting.find_min_by(((rival, _)) => rival.unevenness))
+    faulty = @sharing_a_fault(word, chain) else return chain
+    for rest in without(allowed, faulty) {
+      if @evenest(rest) is some(next) { waiting.push((next, rest)) }
+    }
+  }
+}
+
+// If the chain breaks a rule, returns choices that all break it in the same way.
+fn Course.sharing_a_fault(self, word: Word, chain: Chain) -> Choices? {
+  signs = spell(word, chain.stops.map(at => @stops[at].site))
+  for sweep in Sweep.all {
+    marks = marks_of(@field, signs, sweep)
+    if not gives_away(marks, word) { continue }
+    return marks.map(mark => @stops_where(stop => {
+      is_small_move(marks, mark, position(@field, stop.site, sweep))
+    }))
+  }
+
+  none
+}
+
+// Splits up the chains that are allowed and aren't faulty, by the first letter that makes them so.
+fn without(allowed: Choices, faulty: Choices) -> List<Choices> {
+  var parts = List<Choices>(), narrowed = copy allowed
+  for letter, stops in allowed {
+    narrowed[letter] = stops.filter(at => not faulty[letter].has(at))
+    parts.push(copy narrowed)
+    narrowed[letter] = stops.filter(at => faulty[letter].has(at))
+  }
+
+  parts
+}
+
+// The most even chain among these choices, whatever it spells on the page.
+fn Course.evenest(self, choices: Choices) -> Chain? {
+  var chains = choices[0].map(at => Chain {
     stops: [at],
-    unevenness: (stops[at].step + 1).pow(2),
-    is_off_shortcuts: stops[at].is_off_shortcuts,
+    unevenness: (@stops[at].step + 1).pow(2),
+    is_off_shortcuts: @stops[at].is_off_shortcuts,
   })
 
-  for _ in 1..size { chains = lengthened(chains, stops, homeward) }
+  for allowed in choices[1..] { chains = @lengthened(chains, allowed) }
 
-  lanes = puzzle.key.size - 1
-  finished =
-    chains.filter(chain => chain.is_off_shortcuts and 2 * stops[chain.last()].step >= lanes)
-  best = try finished.min_by(chain => chain.unevenness + (lanes - stops[chain.last()].step).pow(2))
-  best.stops.map(at => stops[at].site)
+  chains
+    .filter(chain => chain.is_off_shortcuts and 2 * @stops[chain.last()].step >= @lanes)
+    .map(chain => Chain {
+      ..chain,
+      unevenness: chain.unevenness + (@lanes - @stops[chain.last()].step).pow(2),
+    })
+    .min_by(chain => chain.unevenness)
 }
 
 fn Chain.last(self) -> Int { @stops[@stops.size - 1] }
 
-// Adds one more stop in every way, and keeps the best of those that end alike.
-fn lengthened(chains: [Chain], stops: [Stop], homeward: Set<Pose>) -> List<Chain> {
+// Adds one of these stops in every way, and keeps the best of those that end alike.
+fn Course.lengthened(self, chains: [Chain], allowed: [Int]) -> List<Chain> {
   var best = Map<(Int, Bool), Chain>()
   for chain in chains {
-    last = stops[chain.last()]
-    for at in chain.last() + 1..stops.size {
-      next = stops[at]
-      if is_on_the_way(next.site, last.poses_before, homeward) { continue }
+    last = @stops[chain.last()]
+    for at in allowed {
+      next = @stops[at]
+      if at <= chain.last() or is_on_the_way(next.site, last.poses_before, @homeward) { continue }
       longer = Chain {
         stops: chain.stops + [at],
         unevenness: chain.unevenness + (next.step - last.step).pow(2),

@@ -35,7 +35,7 @@ pub spec fn keeps_secret(marks: [Mark], word: Word) -> Bool {
   }
 }
 
-pub fn can_be_read_before(position: Int, other: Int) -> Bool { position - other < 500 }
+fn can_be_read_before(position: Int, other: Int) -> Bool { position - other < 500 }
 
 // Signs with the same letter can stand in for each other, so it isn't enough to find two that are
 // out of order. Some line has to have a sign that the word's start needs 5 mm beyond it, and one
@@ -61,6 +61,21 @@ pub fn gives_away(marks: [Mark], word: Word) -> Bool {
   }
 
   true
+}
+
+// Whether a mark can move to this position, and leave whatever the marks spell still readable. Any
+// number of them can make such moves at once: none goes 5 mm beyond a mark that it could lead, and
+// none comes back beyond all the marks that one of its own leaders could lead.
+pub fn is_small_move(marks: [Mark], moved: Mark, to: Int) -> Bool {
+  marks.all(led => not moved.can_lead(led) or can_be_read_before(to, led.position))
+    and marks.all(leader => {
+      not leader.can_lead(moved) or marks.any(led => leader.can_lead(led) and led.position <= to)
+    })
+}
+
+// The order of two marks with the same letter makes no difference.
+fn Mark.can_lead(self, other: Mark) -> Bool {
+  @letter != other.letter and can_be_read_before(@position, other.position)
 }
 
 // One of these letters that there aren't enough marks for.

@@ -46,3 +46,19 @@ test "a word is given away just when some reading spells it" (quarters: [u8; 5])
   marks = marks_at(word, quarters.map(count => 250 * Int(count % 6)))
   expect gives_away(marks, word) == spellings(marks).has(word.text())
 }
+
+test "no small moves hide a word that's given away" (before: [u8; 4], after: [u8; 4]) {
+  word = secret(each("leek", "aaab", "abab"))
+  marks = marks_at(word, before.map(count => 250 * Int(count % 6)))
+  moved = List.filled_by(marks.size, at => {
+    position = 250 * Int(after[at] % 6)
+    if is_small_move(marks, marks[at], position) {
+      Mark { ..marks[at], position }
+    } else {
+      marks[at]
+    }
+  })
+
+  expect marks.all(mark => is_small_move(marks, mark, mark.position))
+  expect gives_away(moved, word) or not gives_away(marks, word)
+}

@@ -51,4 +51,7 @@ pin_pages fiendish 0 "3978960752 142523"
 # A lost key has to have the same signs as its maze.
 pin_pages easy 1 "2044018956 47698" CARROT
 pin_pages medium 2 "2570197374 76771" STRAWBERRY
-pin_pages easy 1 "3800444759 45769" EGG 4
+pin_pages easy 3 "799149641 43248" EGG 4
+
+# Here the most even signs would spell the word.
+pin_pages easy 1 "3960574935 45765" EGG 4
