@@ -241,6 +241,31 @@ test "with no seed, one is picked that fits both the word and its decoys" with s
   })
 }
 
+// Seed 2 has room for no decoy, and seed 1 for five.
+test "with no seed and no --decoys, one is picked that has a decoy for each letter" with scenarios {
+  set_time_limit(120s)
+  with_tool(() => {
+    for seed in [2, 1, 3] { Random.below.answer_next(seed) }
+    expect play("--level easy --word CARROT", "CARROT") == 6
+    expect run_command("-l easy -s 3 -w CARROT -o again.svg -k again-key.svg") == CommandResult {}
+    expect read_file("maze.svg") == read_file("again.svg")
+    expect read_file("key.svg") == read_file("again-key.svg")
+  })
+}
+
+test "a given seed with too few decoys makes its pages, and says how many there are"
+    with scenarios {
+  with_tool(() => {
+    expect run_command("--level easy --seed 2 --word CARROT --out maze.svg --key key.svg")
+      == CommandResult {
+        stderr: "tractor-maze: this maze has 0 decoys, so leave out --seed to get one for each letter\n",
+      }
+
+    expect read_file("maze.svg") == run_command("-l easy -s 2 -w CARROT -d 0").stdout
+    expect read_file("key.svg") is not none
+  })
+}
+
 test "--decoys is a wrong command line without a word, or unless it's from 0 to 10" with scenarios {
   with_tool(() => {
     for arguments in [
