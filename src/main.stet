@@ -2,7 +2,7 @@
 import cli
 import io
 import ./hunt { Hunt }
-import ./placing { DecoyCount, Misfit }
+import ./placing { DecoyCount, Misfit, has_decoys }
 import ./puzzle { Puzzle }
 import ./search { Level }
 import ./sheet
@@ -35,6 +35,10 @@ type KeyWouldReplaceMaze {}
 // Returns a seed, its puzzle and any word's signs. If the seed is left to us, we try until one
 // fits.
 fn make_puzzle(options: Options) -> (u64, Puzzle, Hunt?) {
+  claim if succeeds and options.word is some(word) and options.seed is none {
+    result.2 is some(hunt) and has_decoys(hunt, word, options.decoys else word.letters.size)
+  }
+
   loop {
     seed = options.seed else u64(Random.below(random_seeds))
     puzzle = search.find_puzzle(options.level, seed)

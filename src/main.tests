@@ -97,14 +97,25 @@ test "a file that can't be saved exits with 1" with scenarios {
   })
 }
 
+fn few_decoys(count: Int) -> Text {
+  noun = if count == 1 { "decoy" } else { "decoys" }
+  "tractor-maze: this maze has {count} {noun}, so leave out --seed to get one for each letter\n"
+}
+
 // Runs the command, and returns how many decoys are on the pages that it saves.
 fn play(arguments: Str, word: Str, decoys: Int? = none) -> Int {
-  expect run_command("{arguments} --out maze.svg --key key.svg") == CommandResult {}
+  result = run_command("{arguments} --out maze.svg --key key.svg")
   maze = read_file("maze.svg") else panic("the maze was saved")
   key = read_file("key.svg") else panic("the key was saved")
   expect maze.count("Stuck") == 1 and maze.contains(">{word_advice}</text>")
   expect not key.contains("Stuck")
-  expect_word_game(maze, key, word, decoys)
+  count = expect_word_game(maze, key, word, decoys)
+
+  // There are only fewer than expected for a given seed, and that's the only time it says anything.
+  is_short = count < (decoys else word.size)
+  expect arguments.contains("--seed") or not is_short
+  expect result == CommandResult { stderr: if is_short { few_decoys(count) } else { "" } }
+  count
 }
 
 test "--word saves pages that keep the rules of the game" with scenarios {
@@ -120,13 +131,12 @@ test "--word saves pages that keep the rules of the game" with scenarios {
 test "where the most even signs would spell the word down or across the page, they're moved"
     with scenarios {
   set_time_limit(120s)
-  (arguments, word, decoys) = each(
-    ("--level easy --seed 338", "CARROT", 0),
-    ("--level easy --seed 35", "APPLE", 0),
-    ("--seed 638793 --decoys 0", "APPLE", 0),
-    ("--level easy --seed 37", "CARROT", 6),
-  )
-  with_tool(() => { expect play("{arguments} --word {word}", word) == decoys })
+  with_tool(() => {
+    expect play("--level easy --seed 338 --word CARROT", "CARROT") == 0
+    expect play("--level easy --seed 35 --word APPLE", "APPLE") == 0
+    expect play("--seed 638793 --word APPLE --decoys 0", "APPLE", decoys: 0) == 0
+    expect play("--level easy --seed 37 --word CARROT", "CARROT") == 6
+  })
 }
 
 test "a level, seed and word give the same pages, in either case" with scenarios {
@@ -256,13 +266,8 @@ test "with no seed and no --decoys, one is picked that has a decoy for each lett
 test "a given seed with too few decoys makes its pages, and says how many there are"
     with scenarios {
   with_tool(() => {
-    expect run_command("--level easy --seed 2 --word CARROT --out maze.svg --key key.svg")
-      == CommandResult {
-        stderr: "tractor-maze: this maze has 0 decoys, so leave out --seed to get one for each letter\n",
-      }
-
+    expect play("--level easy --seed 2 --word CARROT", "CARROT") == 0
     expect read_file("maze.svg") == run_command("-l easy -s 2 -w CARROT -d 0").stdout
-    expect read_file("key.svg") is not none
   })
 }
 

@@ -34,7 +34,7 @@ pub fn hide(puzzle: Puzzle, word: Word, seed: u64, decoy_count: DecoyCount? = no
 }
 
 // Besides a sign for each letter of the word, there are just this many, which show other letters.
-spec fn has_decoys(hidden: Hunt, word: Word, count: Int) -> Bool {
+pub spec fn has_decoys(hidden: Hunt, word: Word, count: Int) -> Bool {
   hidden.signs.size == word.letters.size + count
     and hidden.signs.count(sign => not word.letters.has(sign.letter)) == count
 }
