@@ -1,11 +1,7 @@
 # Notes
 
 ## Open questions about the spec
-- May a decoy stand on a longer way to the shop? The ticket for `--decoys` puts them "on lanes that
-  the key doesn't use", but another legal route may use such a lane, and a child who took it would
-  get the wrong word. For now rule 10 wins, so decoys also keep off every other legal route. The
-  price is that about half of all easy and medium seeds have room for no decoy, and refuse any N
-  but 0.
+None.
 
 ## Rules that must always hold
 1. Every maze can be solved, and its key leads from the tractor to the farm shop.
@@ -32,6 +28,7 @@
 15. The word's signs never spell it down or across the page, unless its letters are all alike. That
     goes by their centers, from top to bottom or from left to right, and ignores decoys. Two that
     are less than 5 mm apart in that direction may be read in either order.
+16. When the program picks the seed and no `--decoys` is given, there's a decoy for each letter.
 
 ## Other rules
 - There are four levels: easy, medium, hard and fiendish. Each fits one page.
@@ -60,7 +57,10 @@
 - Each letter of the word has one sign. They're spread along the key as evenly as the rules allow,
   and it collects the last on a lane that's wholly in its second half, counted in lanes.
 - `--decoys` takes a whole number from 0 to 10, which may be more than the word has letters, and
-  needs `--word`. Without it, there are as many decoys as letters, or as many as there's room for.
+  needs `--word`. Without it, there are as many decoys as letters, or as many as a given seed has
+  room for. If that's fewer, it still exits with 0, and once the pages are written, one line on
+  standard error says how many there are and suggests leaving out `--seed`. No other run that
+  succeeds says anything there.
 - Decoys look like the other signs, show letters that aren't in the word, and stand only where no
   legal route to the shop goes. Common letters are likelier than rare ones, and they can repeat, as
   a word's do.
@@ -68,8 +68,9 @@
   the message names `--decoys`. If the word doesn't fit either, it names just `--word`. With no
   seed, one is picked that fits both.
 - A sign is a disc 5 mm across on its lane, one to a lane at most, and never on a driveway. A lane
-  has room for one if it would touch no other lane, bridge, scenery or sign. Its letter is upright
-  text, as large and as dark as the words under the small pictures.
+  has room for one if about 0.2 mm would be left between it and any other lane, bridge, scenery or
+  sign. That gap shrinks with the maze, from 0.28 mm at easy to 0.15 mm at fiendish. A sign's letter
+  is upright text, as large and as dark as the words under the small pictures.
 - With a word, both pages have a row of boxes under the meadow, one for each letter and at least 8
   mm square, and this line: "Pick up each letter the first time you drive over it. What's the secret
   word?" The maze shrinks by less than a tenth to make room.

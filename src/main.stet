@@ -32,6 +32,11 @@ const random_seeds = 1_000_000
 
 type KeyWouldReplaceMaze {}
 
+// Without --decoys, only a given seed may make do with fewer than the word has letters.
+fn decoys_needed(options: Options, word: Word) -> DecoyCount? {
+  options.decoys else if options.seed is none { DecoyCount(word.letters.size) } else { none }
+}
+
 // Returns a seed, its puzzle and any word's signs. If the seed is left to us, we try until one
 // fits.
 fn make_puzzle(options: Options) -> (u64, Puzzle, Hunt?) {
@@ -43,7 +48,7 @@ fn make_puzzle(options: Options) -> (u64, Puzzle, Hunt?) {
     seed = options.seed else u64(Random.below(random_seeds))
     puzzle = search.find_puzzle(options.level, seed)
     word = options.word else return (seed, puzzle, none)
-    hunt = placing.hide(puzzle, word, seed, options.decoys) catch misfit {
+    hunt = placing.hide(puzzle, word, seed, decoys_needed(options, word)) catch misfit {
       if options.seed is none { continue }
       fail misfit
     }
@@ -57,6 +62,16 @@ fn pages_share_a_file(options: Options) -> Bool {
   io.is_same_file(options.out?.path() else "/dev/stdout", key.path())
 }
 
+fn warn_of_few_decoys(hidden: Hunt) {
+  letters = hidden.word.letters.size
+  decoys = hidden.signs.size - letters
+  if decoys >= letters { return }
+  count = decoys.with_noun("decoy")
+  io.print_error(
+    "tractor-maze: this maze has {count}, so leave out --seed to get one for each letter"
+  )
+}
+
 fn run(options: Options) {
   (seed, puzzle, hunt) = make_puzzle(options)
   caption = "Level: {options.level.name} · Seed: {seed}"
@@ -68,8 +83,11 @@ fn run(options: Options) {
   io.save_or_print(options.out?.path(), add => add(sheet.maze_sheet(puzzle, caption, hunt)))
   if was_shared or pages_share_a_file(options) { fail KeyWouldReplaceMaze {} }
 
-  key = options.key else return
-  io.save_or_print(key.path(), add => add(sheet.key_sheet(puzzle, caption, hunt)))
+  if options.key is some(key) {
+    io.save_or_print(key.path(), add => add(sheet.key_sheet(puzzle, caption, hunt)))
+  }
+
+  if hunt is some(hidden) and options.decoys is none { warn_of_few_decoys(hidden) }
 }
 
 fn main() -> u8 {

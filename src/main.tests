@@ -141,7 +141,8 @@ test "where the most even signs would spell the word down or across the page, th
 
 test "a level, seed and word give the same pages, in either case" with scenarios {
   with_tool(() => {
-    expect run_command("-l easy -s 1 --word CARROT -o maze.svg -k key.svg") == CommandResult {}
+    expect run_command("-l easy -s 1 --word CARROT -o maze.svg -k key.svg")
+      == CommandResult { stderr: few_decoys(5) }
     again = run_command("-l easy -s 1 -w carRot -k again.svg").stdout
     expect again.contains("What's the secret word?")
     expect read_file("maze.svg") == again and read_file("key.svg") == read_file("again.svg")
@@ -285,6 +286,15 @@ test "--decoys is a wrong command line without a word, or unless it's from 0 to 
       result = run_command("--level easy --seed 1 {arguments}")
       expect result.exit_code == 2 and result.stdout == "" and result.stderr.contains("--decoys")
       expect read_file("maze.svg") is none
+    }
+  })
+}
+
+test "a run that fails says only why, and nothing of its decoys" with scenarios {
+  with_tool(() => {
+    expect run_command("-l easy -s 2 -w CARROT -o maze.svg -k missing/key.svg") == CommandResult {
+      exit_code: 1,
+      stderr: "tractor-maze: \"missing/key.svg\": no such file or folder\n",
     }
   })
 }
