@@ -298,3 +298,20 @@ test "a run that fails says only why, and nothing of its decoys" with scenarios 
     }
   })
 }
+
+// One of the two shortest ways that cut a corner misses P and E, and the other misses A.
+test "a word fits if each way that ties misses a sign, though no sign is off them all"
+    with scenarios {
+  with_tool(() => {
+    expect play("--level easy --seed 959456 --word PEA", "PEA") == 0
+  })
+}
+
+test "a refusal only suggests a shorter word if there is one" with scenarios {
+  with_tool(() => {
+    expect run_command("--level easy --seed 21 --word EGG") == CommandResult {
+      exit_code: 3,
+      stderr: "tractor-maze: --word doesn't fit this maze, so try another seed\n",
+    }
+  })
+}
