@@ -74,13 +74,21 @@ fn expect_every_route_spells(word: Str, legal: Graph, discs: [Disc]) -> List<Dis
 
 fn expect_shortcuts_miss_one(letters: [Disc], lanes: [Stroke]) {
   careless = roads(lanes, (lane, next) => is_same_spot(lane.last(), next.first()))
-  fewest = lanes_between(careless, 0, 1)
-  expect letters.any(disc => [disc.lane, disc.lane + lanes.size].all(node => {
-    lanes_between(careless, 0, node) + lanes_between(careless, node, 1) > fewest
-  }))
+  var ways: List<List<Int>> = [[0]]
+  for left in reverse 0..lanes_between(careless, 0, 1) {
+    ways = ways.flat_map(way => {
+      careless.successors(way[way.size - 1])
+        .filter(next => lanes_between(careless, Int(next), 1) == left)
+        .map(next => way + [Int(next)])
+    })
+  }
+
+  expect ways.size > 0
+  expect ways.all(way => letters.any(disc => way.all(node => node % lanes.size != disc.lane)))
 }
 
 fn lanes_between(careless: Graph, from: Int, to: Int) -> Int {
+  if from == to { return 0 }
   (careless.shortest_path(from, node => node == to) else panic("the lanes are connected")).size - 1
 }
 

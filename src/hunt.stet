@@ -39,6 +39,14 @@ pub fn judge(take puzzle: Puzzle, take word: Word, take signs: List<Sign>) -> Hu
   claim if succeeds { result.puzzle == old puzzle and result.word == old word }
   claim if succeeds { result.signs == old signs }
 
+  // Signs are only blamed on a shortcut if one really does pass them all.
+  claim if fails Rejection.shortcut_collects_word {
+    any way: [Pose] {
+      is_shortcut((old puzzle).maze, way)
+        and every sign in collected(old signs, (old puzzle).key) { not misses(sign.site, way) }
+    }
+  }
+
   wanted = collect(signs, puzzle.key)
   if wanted.map(sign => sign.letter) != word.letters { fail Rejection.key_misspells_word }
   if not always_collects(puzzle.maze, signs, wanted) { fail Rejection.routes_disagree }

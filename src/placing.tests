@@ -69,7 +69,7 @@ fn least_unevenness(puzzle: Puzzle, word: Word, sites: [Site]) -> Int? {
 
 test "a word fits whenever the judge would accept it, and is as even as the judge allows" {
   set_time_limit(120s)
-  puzzle = find_puzzle(:easy, each(u64(1), 35, 88, 338))
+  puzzle = find_puzzle(:easy, each(u64(1), 35, 88, 338, 959456))
   on_key = every_lane(puzzle.maze).filter(site => lane_number(puzzle.key, site) is not none)
   var rng = random.new(0)
   for text in ["pea", "egg", "eve", "beet", "aaab"] {
