@@ -21,7 +21,8 @@ None.
 10. Whoever drives legally to the shop, by any route, collects exactly the secret word, in order. A
     sign is collected the first time it's driven over, in either direction.
 11. The shortest way that ignores the turning rule never collects the whole word. Here it's counted
-    in lanes, and each way that ties misses one of the word's signs.
+    in lanes, and each way that ties misses one of the word's signs, which needn't be the same one.
+    A longer way that cuts a corner may collect it.
 12. A word never changes the maze, or hides a junction or a bridge.
 13. A page that's made with `--decoys N` has exactly N decoys.
 14. The number of decoys never moves a letter of the word.
@@ -56,6 +57,8 @@ None.
   in.
 - Each letter of the word has one sign. They're spread along the key as evenly as the rules allow,
   and it collects the last on a lane that's wholly in its second half, counted in lanes.
+- There's one exception, so that printed pages keep their keys. If the most even signs that have one
+  off all of rule 11's ways also keep rule 15, they're used, though others might be more even.
 - `--decoys` takes a whole number from 0 to 10, which may be more than the word has letters, and
   needs `--word`. Without it, there are as many decoys as letters, or as many as a given seed has
   room for. If that's fewer, it still exits with 0, and once the pages are written, one line on

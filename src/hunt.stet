@@ -3,7 +3,7 @@ import ./grid { Pose }
 import ./puzzle { Puzzle }
 import ./reading { gives_away, keeps_secret, marks_of }
 import ./routes { is_route }
-import ./shortcuts { is_off_every_shortcut, is_shortcut, misses }
+import ./shortcuts { all_shortcuts, is_off, is_shortcut, misses }
 import ./signs { Sign, always_collects, collect, collected }
 import ./word { Word }
 
@@ -50,8 +50,8 @@ pub fn judge(take puzzle: Puzzle, take word: Word, take signs: List<Sign>) -> Hu
   wanted = collect(signs, puzzle.key)
   if wanted.map(sign => sign.letter) != word.letters { fail Rejection.key_misspells_word }
   if not always_collects(puzzle.maze, signs, wanted) { fail Rejection.routes_disagree }
-  if not wanted.any(sign => is_off_every_shortcut(puzzle.maze, sign.site)) {
-    fail Rejection.shortcut_collects_word
+  for way in all_shortcuts(puzzle.maze) {
+    if not wanted.any(sign => is_off(sign.site, way)) { fail Rejection.shortcut_collects_word }
   }
 
   if gives_away(marks_of(puzzle.maze.field, wanted, :down), word)

@@ -8,7 +8,7 @@ import ./meadow { sign_radius_in }
 import ./puzzle { Puzzle }
 import ./reading { Sweep, gives_away, is_small_move, marks_of, position }
 import ./room
-import ./shortcuts { is_off_every_shortcut }
+import ./shortcuts { all_shortcuts, is_off }
 import ./signs { Sign, Site, every_lane }
 import ./word { Word }
 
@@ -145,10 +145,10 @@ data Stop {
   site: Site,
   step: Int,                // how many lanes the key drives before it first gets here
   poses_before: Set<Pose>,  // everywhere that a tractor can be before it does
-  is_off_shortcuts: Bool,
+  is_off_shortcuts: Bool,   // off every one of them
 }
 
-fn find_stops(puzzle: Puzzle, sites: [Site]) -> List<Stop> {
+fn find_stops(puzzle: Puzzle, sites: [Site], shortcuts: [List<Pose>]) -> List<Stop> {
   (maze, key) = (puzzle.maze, puzzle.key)
   var stops = List<Stop>()
   for site in sites {
@@ -163,7 +163,7 @@ fn find_stops(puzzle: Puzzle, sites: [Site]) -> List<Stop> {
       site,
       step,
       poses_before,
-      is_off_shortcuts: is_off_every_shortcut(maze, site),
+      is_off_shortcuts: shortcuts.all(way => is_off(site, way)),
     })
   }
 
@@ -171,7 +171,13 @@ fn find_stops(puzzle: Puzzle, sites: [Site]) -> List<Stop> {
 }
 
 // What a word's signs are spread along. `lanes` is the length of the key.
-data Course { field: Field, stops: List<Stop>, homeward: Set<Pose>, lanes: Int }
+data Course {
+  field: Field,
+  stops: List<Stop>,
+  homeward: Set<Pose>,
+  shortcuts: List<List<Pose>>,
+  lanes: Int,
+}
 
 // For each letter, the stops that it may take, by their places in the list.
 type Choices = List<List<Int>>
@@ -182,14 +188,17 @@ data Chain { stops: List<Int>, unevenness: Int, is_off_shortcuts: Bool }
 
 // The most evenly spread sites that keep the rules, in the order that they're collected.
 fn best_sites(puzzle: Puzzle, word: Word, sites: [Site]) -> List<Site>? {
+  shortcuts = all_shortcuts(puzzle.maze)
   course = Course {
     field: puzzle.maze.field,
-    stops: find_stops(puzzle, sites),
+    stops: find_stops(puzzle, sites, shortcuts),
     homeward: homeward_poses(puzzle.maze),
+    shortcuts,
     lanes: puzzle.key.size - 1,
   }
 
-  best = try course.best_chain(word, List.filled(word.letters.size, course.stops_where(_ => true)))
+  choices = List.filled(word.letters.size, course.stops_where(_ => true))
+  best = try (course.first_choice(word, choices) else course.best_chain(word, choices))
   best.stops.map(at => course.stops[at].site)
 }
 
@@ -197,15 +206,23 @@ fn Course.stops_where(self, is_wanted: fn(Stop) -> Bool) -> List<Int> {
   List.filled_by(@stops.size, at => at).filter(at => is_wanted(@stops[at]))
 }
 
+// The most even chain with a stop that's off every shortcut, if it has no fault. It beats one
+// that's more even still, since it's on pages that are already printed, and their keys have to
+// match.
+fn Course.first_choice(self, word: Word, choices: Choices) -> Chain? {
+  chain = try evenest(@finished_chains(choices).filter(chain => chain.is_off_shortcuts))
+  if @sharing_a_fault(word, chain) is none { chain } else { none }
+}
+
 // Tries the most even chain that's left, until one has no fault. Each that fails rules out all that
 // share its fault, since a word such as AAAAAAAAAB can have millions of those.
 fn Course.best_chain(self, word: Word, choices: Choices) -> Chain? {
-  var waiting: List<(Chain, Choices)> = [(try @evenest(choices), choices)]
+  var waiting: List<(Chain, Choices)> = [(try evenest(@finished_chains(choices)), choices)]
   loop {
     (chain, allowed) = waiting.remove(try waiting.find_min_by(((rival, _)) => rival.unevenness))
     faulty = @sharing_a_fault(word, chain) else return chain
     for rest in without(allowed, faulty) {
-      if @evenest(rest) is some(next) { waiting.push((next, rest)) }
+      if evenest(@finished_chains(rest)) is some(next) { waiting.push((next, rest)) }
     }
   }
 }
@@ -213,6 +230,11 @@ fn Course.best_chain(self, word: Word, choices: Choices) -> Chain? {
 // If the chain breaks a rule, returns choices that all break it in the same way.
 fn Course.sharing_a_fault(self, word: Word, chain: Chain) -> Choices? {
   signs = spell(word, chain.stops.map(at => @stops[at].site))
+  for way in @shortcuts {
+    if signs.any(sign => is_off(sign.site, way)) { continue }
+    return List.filled(signs.size, @stops_where(stop => not is_off(stop.site, way)))
+  }
+
   for sweep in Sweep.all {
     marks = marks_of(@field, signs, sweep)
     if not gives_away(marks, word) { continue }
@@ -236,8 +258,10 @@ fn without(allowed: Choices, faulty: Choices) -> List<Choices> {
   parts
 }
 
-// The most even chain among these choices, whatever it spells on the page.
-fn Course.evenest(self, choices: Choices) -> Chain? {
+fn evenest(chains: [Chain]) -> Chain? { chains.min_by(chain => chain.unevenness) }
+
+// The best chains among these choices that end in the key's second half, whatever their faults.
+fn Course.finished_chains(self, choices: Choices) -> List<Chain> {
   var chains = choices[0].map(at => Chain {
     stops: [at],
     unevenness: (@stops[at].step + 1).pow(2),
@@ -246,13 +270,10 @@ fn Course.evenest(self, choices: Choices) -> Chain? {
 
   for allowed in choices[1..] { chains = @lengthened(chains, allowed) }
 
-  chains
-    .filter(chain => chain.is_off_shortcuts and 2 * @stops[chain.last()].step >= @lanes)
-    .map(chain => Chain {
-      ..chain,
-      unevenness: chain.unevenness + (@lanes - @stops[chain.last()].step).pow(2),
-    })
-    .min_by(chain => chain.unevenness)
+  chains.filter(chain => 2 * @stops[chain.last()].step >= @lanes).map(chain => Chain {
+    ..chain,
+    unevenness: chain.unevenness + (@lanes - @stops[chain.last()].step).pow(2),
+  })
 }
 
 fn Chain.last(self) -> Int { @stops[@stops.size - 1] }

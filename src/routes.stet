@@ -53,17 +53,6 @@ pub fn careless_moves(maze: Maze, from: Pose) -> List<Pose> {
   maze.moves(from) + maze.moves(from.reversed())
 }
 
-pub fn is_careless(maze: Maze, route: [Pose]) -> Bool {
-  claim if result { is_careless_route(maze, route) }
-
-  if route.first() != maze.start or route.last() != maze.finish { return false }
-  for at in 1..route.size {
-    if not careless_moves(maze, route[at - 1]).has(route[at]) { return false }
-  }
-
-  true
-}
-
 // The shortest way for a driver who ignores the turning rule, and takes any lane at a junction.
 pub fn shortcut(maze: Maze) -> List<Pose>? {
   breadth_first(maze, pose => careless_moves(maze, pose))

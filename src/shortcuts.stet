@@ -1,7 +1,7 @@
 // What's missed by a driver who ignores the turning rule, and takes a way of the fewest lanes.
-import ./grid { Pose }
+import ./grid { Pose, is_reverse }
 import ./maze { Maze }
-import ./routes { can_cut, has_shorter_careless_route, is_careless_route }
+import ./routes { can_cut, careless_moves, has_shorter_careless_route, is_careless_route }
 import ./signs { Site, passes }
 
 // Several ways may tie.
@@ -9,75 +9,106 @@ pub spec fn is_shortcut(maze: Maze, way: [Pose]) -> Bool {
   is_careless_route(maze, way) and not has_shorter_careless_route(maze, way.size)
 }
 
-// The way doesn't go over this site in its first `lanes` lanes.
-spec fn keeps_off(site: Site, way: [Pose], lanes: Int) -> Bool {
-  every at in 1..way.size { at > lanes or not passes(site, way[at - 1], way[at]) }
+pub spec fn misses(site: Site, way: [Pose]) -> Bool {
+  every at in 1..way.size { not passes(site, way[at - 1], way[at]) }
 }
 
-pub spec fn misses(site: Site, way: [Pose]) -> Bool { keeps_off(site, way, way.size - 1) }
+pub fn is_off(site: Site, way: [Pose]) -> Bool {
+  claim result == misses(site, way)
 
-pub fn is_off_every_shortcut(maze: Maze, site: Site) -> Bool {
-  claim if result {
-    every way: [Pose] {
-      if is_shortcut(maze, way) { misses(site, way) }
-    }
-  }
-
-  shortcut = routes.shortcut(maze) else panic("the shop can be reached")
-  if not routes.is_careless(maze, shortcut) { panic("the shortcut left the lanes") }
-
-  var drivers = Drivers { all: Set.of([maze.start]), past_site: Set() }
-  for driven in 0..shortcut.size {
-    invariant every way: [Pose] {
-      if is_careless_route(maze, way) {
-        if driven < way.size { covers(drivers, site, way, driven) } else { misses(site, way) }
-      }
-    }
-
-    if [maze.finish, maze.finish.reversed()].any(end => drivers.past_site.has(end)) { return false }
-    next = one_lane_on(maze, site, drivers)
-    prove every way: [Pose] {
-      if is_careless_route(maze, way) and driven + 1 < way.size {
-        covers(next, site, way, driven + 1)
-      }
-    } by {
-      prove follows(site, drivers, next, way[driven], way[driven + 1])
-    }
-
-    drivers = next
+  for at in 1..way.size {
+    if site.is_between(way[at - 1], way[at]) { return false }
   }
 
   true
 }
 
-// Everywhere that a driver can be after some number of lanes, and where they can be by then if
-// they've been over the site.
-data Drivers { all: Set<Pose>, past_site: Set<Pose> }
+// The lanes have to lead to the shop, as a puzzle's do.
+pub fn all_shortcuts(maze: Maze) -> List<List<Pose>> {
+  claim every way in result { is_shortcut(maze, way) }
+  claim every way: [Pose] {
+    if is_shortcut(maze, way) { is_among(way, result) }
+  }
 
-spec fn covers(drivers: Drivers, site: Site, way: [Pose], driven: Int) -> Bool {
-  0 <= driven < way.size
-    and drivers.all.has(way[driven])
-    and (drivers.past_site.has(way[driven]) or keeps_off(site, way, driven))
+  shortest_ways(maze, Set.of([maze.start]))
 }
 
-spec fn follows(site: Site, before: Drivers, after: Drivers, from: Pose, to: Pose) -> Bool {
-  after.all.has(to)
-    and if before.past_site.has(from) or passes(site, from, to) { after.past_site.has(to) }
+spec fn is_among(way: [Pose], ways: [List<Pose>]) -> Bool {
+  any found in ways { found == way }
 }
 
-fn one_lane_on(maze: Maze, site: Site, drivers: Drivers) -> Drivers {
-  claim every from in drivers.all {
+// A careless way to the shop from one of these poses.
+spec fn leads_from(maze: Maze, poses: Set<Pose>, way: [Pose]) -> Bool {
+  way.size > 0
+    and poses.has(way[0])
+    and (way[way.size - 1] == maze.finish or is_reverse(way[way.size - 1], maze.finish))
+    and every at in 1..way.size { can_cut(maze, way[at - 1], way[at]) }
+}
+
+fn shortest_ways(maze: Maze, poses: Set<Pose>) -> List<List<Pose>> {
+  claim result.size > 0
+  claim every found in result {
+    leads_from(maze, poses, found) and found.size == result[0].size
+  }
+
+  claim every way: [Pose] {
+    if leads_from(maze, poses, way) { way.size > result[0].size or is_among(way, result) }
+  }
+
+  ends = [maze.finish, maze.finish.reversed()].filter(end => poses.has(end))
+  if ends.size > 0 { return ends.map(end => [end]) }
+
+  next = one_lane_on(maze, poses)
+  rests = shortest_ways(maze, next)
+  ways = one_lane_back(maze, poses, rests)
+  prove next.has(rests[0][0])
+  prove any from in poses { is_among([from] + rests[0], ways) }
+  prove ways.size > 0
+  prove ways[0].size == rests[0].size + 1
+  prove every way: [Pose] {
+    if leads_from(maze, poses, way) { way.size > ways[0].size or is_among(way, ways) }
+  } by {
+    prove way.size > 1
+    prove leads_from(maze, next, way[1..])
+    prove way == [way[0]] + way[1..]
+    prove way.size > ways[0].size or is_among(way[1..], rests)
+  }
+
+  ways
+}
+
+fn one_lane_on(maze: Maze, poses: Set<Pose>) -> Set<Pose> {
+  claim every from in poses {
     every to: Pose {
-      if can_cut(maze, from, to) { follows(site, drivers, result, from, to) }
+      if can_cut(maze, from, to) { result.has(to) }
     }
   }
 
-  var all = Set<Pose>(), past_site = Set<Pose>()
-  for from in drivers.all {
-    moves = routes.careless_moves(maze, from)
-    all.extend(moves)
-    past_site.extend(moves.filter(to => drivers.past_site.has(from) or site.is_between(from, to)))
+  claim every to in result {
+    any from in poses { can_cut(maze, from, to) }
   }
 
-  Drivers { all, past_site }
+  Set.of(poses.keys().flat_map(from => careless_moves(maze, from)))
+}
+
+// Puts each of these poses in front of each way that it leads to.
+fn one_lane_back(maze: Maze, poses: Set<Pose>, rests: [List<Pose>]) -> List<List<Pose>> {
+  require every rest in rests { rest.size > 0 }
+
+  claim every way in result {
+    way.size > 1
+      and poses.has(way[0])
+      and can_cut(maze, way[0], way[1])
+      and is_among(way[1..], rests)
+  }
+
+  claim every rest in rests {
+    every from in poses {
+      if can_cut(maze, from, rest[0]) { is_among([from] + rest, result) }
+    }
+  }
+
+  rests.flat_map(rest => {
+    poses.keys().filter(from => careless_moves(maze, from).has(rest[0])).map(from => [from] + rest)
+  })
 }

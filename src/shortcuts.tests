@@ -1,9 +1,9 @@
-import ./samples { headings, maze_along, round_the_balloon, signs_along }
+import ./samples { drive, headings, maze_along, round_the_balloon, signs_along }
 
 // A # for each lane of this drive that's on no shortcut, and a dot for each of the others.
 fn missed_lanes(maze: Maze, compass_points: Str) -> Text {
   signs_along(compass_points, "A".repeat(headings(compass_points).size))
-    .map(sign => if is_off_every_shortcut(maze, sign.site) { "#" } else { "." })
+    .map(sign => if all_shortcuts(maze).all(way => is_off(sign.site, way)) { "#" } else { "." })
     .join("")
 }
 
@@ -23,4 +23,10 @@ test "a way that's one lane longer is no shortcut" {
   maze.lay_track(maze.start, headings("E E E"))
   expect missed_lanes(maze, "NE E SE E") == "####"
   expect missed_lanes(maze, "E E E") == "..."
+}
+
+test "each way that ties is a shortcut" {
+  var maze = maze_along("NE E SE E")
+  maze.lay_track(maze.start, headings("SE E NE E"))
+  expect all_shortcuts(maze) == [drive(maze.start, "NE E SE E"), drive(maze.start, "SE E NE E")]
 }

@@ -55,3 +55,6 @@ pin_pages easy 3 "799149641 43248" EGG 4
 
 # Here the most even signs would spell the word.
 pin_pages easy 1 "3960574935 45765" EGG 4
+
+# Signs could be more even here if the ways that tie missed different ones, but these keep the rules.
+pin_pages easy 154 "394915630 39693" PEA
