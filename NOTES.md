@@ -70,6 +70,8 @@ None.
 - If a given seed has no room for the decoys that were asked for, nothing is printed or saved, and
   the message names `--decoys`. If the word doesn't fit either, it names just `--word`. With no
   seed, one is picked that fits both.
+- A word that doesn't fit gets the advice to try another seed, and also a shorter word unless it has
+  just three letters.
 - A sign is a disc 5 mm across on its lane, one to a lane at most, and never on a driveway. A lane
   has room for one if about 0.2 mm would be left between it and any other lane, bridge, scenery or
   sign. That gap shrinks with the maze, from 0.28 mm at easy to 0.15 mm at fiendish. A sign's letter

@@ -6,7 +6,7 @@ import ./placing { DecoyCount, Misfit, has_decoys }
 import ./puzzle { Puzzle }
 import ./search { Level }
 import ./sheet
-import ./word { Word }
+import ./word { Word, fewest_letters }
 
 // Draws a maze of farm tracks for a tractor that can't reverse, as an SVG page.
 data Options {
@@ -97,6 +97,8 @@ fn main() -> u8 {
       io.Error(reason) => io.report(1, "tractor-maze: {reason}")
       KeyWouldReplaceMaze(_) =>
         io.report(2, "tractor-maze: --key is the maze's own file, so only the maze was saved")
+      Misfit(:word) if options.word?.letters.size == fewest_letters =>
+        io.report(3, "tractor-maze: --word doesn't fit this maze, so try another seed")
       Misfit(:word) => io.report(
         3,
         "tractor-maze: --word doesn't fit this maze, so try another seed or a shorter word",

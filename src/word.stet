@@ -1,6 +1,8 @@
 // A secret word: 3 to 10 letters from A to Z, which are kept in capitals.
 pub type Word { pub readonly letters: List<Char> }
 
+pub const fewest_letters = 3
+
 pub fn Word.is_one_letter(self) -> Bool { @letters.all(letter => letter == @letters[0]) }
 
 pub Word is Shown {
@@ -11,7 +13,10 @@ pub Word is FromText {
   misfit = "must be 3 to 10 letters from A to Z"
 
   fn read(text: Str) -> Word? {
-    if text.size is not 3..=10 or not text.bytes.all(byte => byte.is_letter()) { return none }
+    if text.size is not fewest_letters..=10 or not text.bytes.all(byte => byte.is_letter()) {
+      return none
+    }
+
     Word { letters: text.upper_ascii().char_list() }
   }
 }
