@@ -76,6 +76,8 @@ None.
   has room for one if about 0.2 mm would be left between it and any other lane, bridge, scenery or
   sign. That gap shrinks with the maze, from 0.28 mm at easy to 0.15 mm at fiendish. A sign's letter
   is upright text, as large and as dark as the words under the small pictures.
+- A sign stands where the middle half of its lane has most room. If the word wouldn't fit like that,
+  its signs may also stand as far either way along that half as there's room.
 - With a word, both pages have a row of boxes under the meadow, one for each letter and at least 8
   mm square, and this line: "Pick up each letter the first time you drive over it. What's the secret
   word?" The maze shrinks by less than a tenth to make room.

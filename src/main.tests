@@ -307,6 +307,10 @@ test "a word fits if each way that ties misses a sign, though no sign is off the
   })
 }
 
+test "a word fits if sliding a sign along its lane keeps the page from spelling it" with scenarios {
+  with_tool(() => { _ = play("--level easy --seed 88 --word PEA", "PEA") })
+}
+
 test "a refusal only suggests a shorter word if there is one" with scenarios {
   with_tool(() => {
     expect run_command("--level easy --seed 21 --word EGG") == CommandResult {

@@ -80,7 +80,11 @@ fn word_signs(puzzle: Puzzle, word: Word, sites: [Site]) -> List<Sign>? {
     own.size == word.letters.size and own.all(sign => word.letters.has(sign.letter))
   }
 
-  spell(word, try best_sites(puzzle, word, sites))
+  if best_sites(puzzle, word, sites) is some(chosen) { return spell(word, chosen) }
+
+  // As a last resort, sliding a sign along its lane may keep the page from spelling the word.
+  slid = room.slid_sites(puzzle.maze, sites, sign_radius_in(puzzle.maze.field))
+  spell(word, try best_sites(puzzle, word, sites + slid))
 }
 
 fn spell(word: Word, sites: [Site]) -> List<Sign> {

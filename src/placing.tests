@@ -49,8 +49,8 @@ fn lane_number(key: [Pose], site: Site) -> Int? {
     .first_where(at => site.is_between(key[at - 1], key[at]))
 }
 
-fn unevenness(key: [Pose], signs: [Sign]) -> Int {
-  ends = [0] + signs.filter_map(sign => lane_number(key, sign.site)).sorted() + [key.size]
+fn unevenness(key: [Pose], sites: [Site]) -> Int {
+  ends = [0] + sites.filter_map(site => lane_number(key, site)).sorted() + [key.size]
   List.filled_by(ends.size - 1, at => (ends[at + 1] - ends[at]).pow(2)).sum()
 }
 
@@ -61,8 +61,8 @@ fn least_unevenness(puzzle: Puzzle, word: Word, sites: [Site]) -> Int? {
     .filter_map(chosen => {
       last_lane = try lane_number(puzzle.key, chosen[chosen.size - 1])
       if 2 * (last_lane - 1) < puzzle.key.size - 1 { return none }
-      accepted = hunt.judge(puzzle, word, spell(word, chosen)) catch _ { return none }
-      unevenness(puzzle.key, accepted.signs)
+      _ = hunt.judge(puzzle, word, spell(word, chosen)) catch _ { return none }
+      unevenness(puzzle.key, chosen)
     })
     .min()
 }
@@ -75,7 +75,7 @@ test "a word fits whenever the judge would accept it, and is as even as the judg
   for text in ["pea", "egg", "eve", "beet", "aaab"] {
     for _ in 0..6 {
       (word, sites) = (secret(text), rng.sample(on_key, 10))
-      expect word_signs(puzzle, word, sites).map(signs => unevenness(puzzle.key, signs))
+      expect best_sites(puzzle, word, sites).map(chosen => unevenness(puzzle.key, chosen))
         == least_unevenness(puzzle, word, sites)
     }
   }

@@ -40,12 +40,7 @@ fn obstacles(maze: Maze) -> List<Obstacle> {
 pub fn sites(maze: Maze, wanted: [Site], radius: F64) -> List<Site> {
   var found = List<Site>(), in_the_way = obstacles(maze)
   for site in wanted {
-    own = curves.of_lane(site.cell, site.lane)
-    nearby = in_the_way.filter(obstacle => {
-      obstacle.curve != own
-        and obstacle.distance_to(curves.center(site.cell)) < curves.half_cell + 2.0 * radius
-    })
-
+    nearby = near(site, in_the_way, radius)
     best = roomiest(percents.map(percent => Site { ..site, percent }), nearby, radius) else continue
     found.push(best)
     in_the_way.push(disc(center(best), radius))
@@ -54,14 +49,39 @@ pub fn sites(maze: Maze, wanted: [Site], radius: F64) -> List<Site> {
   found
 }
 
-fn roomiest(choices: [Site], nearby: [Obstacle], radius: F64) -> Site? {
-  // Rounding keeps the last digit of a sine from choosing between mirror images.
-  gaps = choices.map(site => {
-    point = center(site)
-    nearest = nearby.map(obstacle => obstacle.distance_to(point)).min() else F64.infinity()
-    ((nearest - radius) * 10.0).floor() / 10.0
-  })
+// How far each of these sites could slide either way, and still have room. A sign on any of the new
+// sites is clear of one on any other lane's, old or new.
+pub fn slid_sites(maze: Maze, placed: [Site], radius: F64) -> List<Site> {
+  var taken = copy placed
+  fixed = obstacles(maze)
+  for site in placed {
+    others = taken.filter(other => other.exits() != site.exits())
+    discs = others.map(other => disc(center(other), radius))
+    nearby = near(site, fixed, radius) + near(site, discs, radius)
+    roomy = percents.filter(percent => gap(Site { ..site, percent }, nearby, radius) >= least_gap)
+    taken.extend([roomy.min(), roomy.max()].filter_map(end => Site { ..site, percent: try end }))
+  }
 
-  best = try gaps.find_min_by(gap => -gap)
+  taken.split_off(placed.size)
+}
+
+fn near(site: Site, in_the_way: [Obstacle], radius: F64) -> List<Obstacle> {
+  own = curves.of_lane(site.cell, site.lane)
+  in_the_way.filter(obstacle => {
+    obstacle.curve != own
+      and obstacle.distance_to(curves.center(site.cell)) < curves.half_cell + 2.0 * radius
+  })
+}
+
+fn roomiest(choices: [Site], nearby: [Obstacle], radius: F64) -> Site? {
+  gaps = choices.map(site => gap(site, nearby, radius))
+  best = try gaps.find_min_by(size => -size)
   if gaps[best] >= least_gap { choices[best] } else { none }
+}
+
+// Rounding keeps the last digit of a sine from choosing between mirror images.
+fn gap(site: Site, nearby: [Obstacle], radius: F64) -> F64 {
+  point = center(site)
+  nearest = nearby.map(obstacle => obstacle.distance_to(point)).min() else F64.infinity()
+  ((nearest - radius) * 10.0).floor() / 10.0
 }
