@@ -81,9 +81,9 @@ None.
 - With a word, both pages have a row of boxes under the meadow, one for each letter and at least 8
   mm square, and this line: "Pick up each letter the first time you drive over it. What's the secret
   word?" The maze shrinks by less than a tenth to make room.
-- The boxes are empty on the maze's page. It doesn't name the word, and the order of the signs in its
-  file doesn't spell it. So a lost key can only be made again by someone who knows the word, and any
-  `--decoys`.
+- The boxes are empty on the maze's page. It doesn't name the word, and the order of the signs in
+  its file doesn't spell it. So a lost key can only be made again by someone who knows the word, and
+  any `--decoys`.
 - The key's page has the word in its boxes, and the same signs. They cover its line, but no arrow.
 - Of seeds 1 to 100, at least 85 easy mazes take six letters, at least 95 take EGG, and at least 95
   medium ones take ten letters.

@@ -41,29 +41,37 @@ word at the counter. Every legal route spells it, and the shortest way that cuts
 Decoys stand on lanes that no route to the shop takes. The key has the word in its boxes. A stuck
 child may have picked up decoys, so the maze's page tells them to rub out their letters.
 
+The word's own signs never spell it from top to bottom or from left to right, even if two whose
+centers are less than 5 mm apart that way are read in either order. A word such as AAA is exempt. No
+other way of reading is ruled out, so they may still spell it upward, from right to left, on a slant
+or row by row.
+
 A word doesn't change a seed's maze, so it may not fit. Then nothing is printed or saved: try
 another seed or a shorter word, or leave out `--seed`, and one that fits is picked. Of seeds 1 to
-100, every easy maze takes six letters and 93 take ten, and 97 medium ones take ten. The maze's page
-doesn't name the word, so keep a note of it if you may need to make the key again.
+100, every easy maze takes CARROT, 98 take EGG and 93 STRAWBERRY, and 97 medium ones take
+STRAWBERRY. The maze's page doesn't name the word, so keep a note of it if you may need to make the
+key again.
 
 `-d` or `--decoys` chooses how many decoys there are, from 0 to 10, and needs `--word`. With few, a
 child can unscramble the signs without driving, and with many, a young one may give up. Without it,
-there's one for each letter while there's room, which may mean none. The word's own signs stay where
-they are, whatever you choose. Keep a note of the number too, since the key needs it.
+there's one for each letter. But a seed that you give may have room for fewer, or none: then the
+pages are still made, and a line on standard error says how many there are. The word's own signs
+stay where they are, whatever you choose. Keep a note of the number too, since the key needs it.
 
-The decoys may not fit either, and then nothing is printed or saved. In many mazes, nearly every
-lane is on some route to the shop: of seeds 1 to 100, 45 easy ones have room for a decoy and 34 for
-ten, and at medium it's 55 and 36. So it's easiest to leave out `--seed`, and have one picked that
-fits both.
+The decoys that you ask for may not fit, and then nothing is printed or saved. In many mazes, nearly
+every lane is on some route to the shop: of seeds 1 to 100, 45 easy ones have room for a decoy and
+34 for ten, and at medium it's 55 and 36. So it's easiest to leave out `--seed`, and have one picked
+that fits both.
 
 ## How it works
 Lanes are laid in the cells of a hidden honeycomb, so they always join smoothly (src/grid.stet,
 tiles.stet and maze.stet). A search grows and rewires them (layout.stet, survey.stet and
 search.stet). A judge then accepts or rejects the maze (routes.stet and puzzle.stet), and only one
-that it accepts is put on a page (sheet.stet, drawing.stet, curves.stet and scenery.stet).
+that it accepts is put on a page (sheet.stet, meadow.stet, drawing.stet, curves.stet and
+scenery.stet).
 
 A word's signs go on afterward, where there's room (word.stet, room.stet and placing.stet). They
-have a judge of their own (signs.stet, shortcuts.stet and hunt.stet).
+have a judge of their own (signs.stet, shortcuts.stet, reading.stet and hunt.stet).
 
 ## What's proved and what's tested
 The proofs are about the plan of lanes and signs. That the pages show that plan is only tested. So
@@ -98,12 +106,16 @@ Signs that failed one would stop the program.
 - Every legal route to the shop, however far it wanders, collects the same signs in the same order,
   and they spell exactly the word. So it collects no decoy.
 - The way of fewest lanes that ignores the turning rule misses at least one of the word's signs, and
-  so does any that ties. A longer way that cuts a corner can often collect them all, so a child who
-  knows the word may still have broken the rule.
+  so does any that ties, though not always the same one. A longer way that cuts a corner can often
+  collect them all, so a child who knows the word may still have broken the rule. It's also proved
+  that the judge only rejects signs under this rule if one of the shortest ways passes them all.
+- No reading of the word's signs down or across the page spells it, unless its letters are all
+  alike. Working out where each sign is on the page is only tested.
 
 **Proved of the decoys, whenever they fit**
 - If you ask for N decoys, there's a sign for each letter of the word and exactly N more, whose
   letters aren't in it. That each has a lane to itself is only tested.
+- If you give neither `--seed` nor `--decoys`, there's a decoy for each letter.
 - For the same maze and word, the word's letters stay in the same places, however many decoys there
   are.
 
@@ -122,7 +134,7 @@ Signs that failed one would stop the program.
   The key is one smooth line of the fewest lanes, which keeps to the left, goes over and under the
   right bridges, and is blue just where it comes back. Its red and its blue arrows all point
   forward.
-- For a page of each level with a word: the signs as they're drawn keep the two rules that are
+- For a page of each level with a word: the signs as they're drawn keep the three rules that are
   checked on every run with a word, and the lanes, bridges, scenery and route are those without it.
   Each sign is alone on its lane, off the driveways, and hides no other lane, junction, bridge,
   scenery, sign or arrow. The key collects the last in its second half. Decoys look like the rest,
@@ -137,16 +149,20 @@ Signs that failed one would stop the program.
 **Only tested, by running the search**
 - It finds a maze. It has no time limit, and tries again until it succeeds.
 - A seed always gives the same maze and key. test/pins.sh pins two or three seeds at each level,
-  every byte of both pages for one seed at each, and the same for two seeds with a word and one
+  every byte of both pages for one seed at each, and the same for three seeds with a word and two
   with `--decoys`.
-- At least 85 of easy seeds 1 to 100 take six letters, and 95 medium ones ten. slow/refusals.sh
-  counts them, and the gate doesn't run it.
+- For short words, on samples of ten lanes from five easy mazes: the word fits whenever the judge
+  would accept some choice of those lanes, and no such choice is more even.
+- At least 85 of easy seeds 1 to 100 take six letters, 95 take EGG, and 95 medium ones ten letters.
+  slow/refusals.sh counts them, and the gate doesn't run it.
 
 **Only tested, by running the command**
 - The key never replaces the maze, whether their files are named, linked to or redirected to.
 - A maze's page has the line for a stuck child once, and its key doesn't have it. With a word, the
   line says to rub out the letters.
 - If a word or its decoys don't fit, no file is touched, and with no seed, another is tried.
+- A run with a word that succeeds only writes to standard error if it has too few decoys, and then
+  gives the number that's on the page.
 
 **Only tested, by opening a maze and a key of each level in Chromium**
 

@@ -56,5 +56,5 @@ pin_pages easy 3 "799149641 43248" EGG 4
 # Here the most even signs would spell the word.
 pin_pages easy 1 "3960574935 45765" EGG 4
 
-# Signs could be more even here if the ways that tie missed different ones, but these keep the rules.
+# These signs keep the rules, so they stay, though ways that tie would allow more even ones.
 pin_pages easy 154 "394915630 39693" PEA
