@@ -20,4 +20,8 @@ test "$(grep 'id="lanes"' medium.svg | cksum)" = "1569524395 6216"
   --out most.svg --key key.svg
 for page in most.svg key.svg; do test "$(grep -c '><circle ' "$page")" = 20; done
 
+# Here, trying the chains of signs one at a time would take over a million steps.
+timeout 60 "$PROGRAM" --level easy --seed 36 --word AAAAAAAAAB --decoys 0 > odd.svg
+test "$(grep -c '><circle ' odd.svg)" = 10
+
 "$PROGRAM" --help | grep -q usage
