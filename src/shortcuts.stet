@@ -63,7 +63,6 @@ fn shortest_ways(maze: Maze, poses: Set<Pose>) -> List<List<Pose>> {
   ways = one_lane_back(maze, poses, rests)
   prove next.has(rests[0][0])
   prove any from in poses { is_among([from] + rests[0], ways) }
-  prove ways.size > 0
   prove ways[0].size == rests[0].size + 1
   prove every way: [Pose] {
     if leads_from(maze, poses, way) { way.size > ways[0].size or is_among(way, ways) }
