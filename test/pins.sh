@@ -48,6 +48,9 @@ pin_pages medium 2 "1114523085 68158"
 pin_pages hard 7 "1052034427 108704"
 pin_pages fiendish 0 "3978960752 142523"
 
+# The largest seed.
+pin_pages medium 18446744073709551615 "3799143072 61665"
+
 # A lost key has to have the same signs as its maze.
 pin_pages easy 1 "2044018956 47698" CARROT
 pin_pages medium 2 "2570197374 76771" STRAWBERRY
@@ -58,3 +61,11 @@ pin_pages easy 1 "3960574935 45765" EGG 4
 
 # These signs keep the rules, so they stay, though ways that tie would allow more even ones.
 pin_pages easy 154 "394915630 39693" PEA
+
+# Here a sign has to slide along its lane.
+pin_pages easy 88 "3349389034 41102" PEA
+
+# Here other signs would be just as even, so these pin the way that ties are broken.
+pin_pages easy 69 "1714157704 44029" EGG
+pin_pages easy 315 "1244219799 43908" BROCCOLI
+pin_pages medium 9 "3849384766 72129" EGG

@@ -12,9 +12,6 @@ done
 # With no level, it's medium, and another run prints the same maze.
 "$PROGRAM" --seed 18446744073709551615 | cmp - medium.svg
 
-# The largest seed keeps its maze. pins.sh does the same for other seeds, at every level.
-test "$(grep 'id="lanes"' medium.svg | cksum)" = "1569524395 6216"
-
 # The most signs that can be asked for, in the largest maze.
 "$PROGRAM" --level fiendish --seed 18446744073709551615 --word BLACKTHORN --decoys 10 \
   --out most.svg --key key.svg
