@@ -1,7 +1,9 @@
 // Plays the word game on finished pages, by their shapes alone. It shares no code with the signs.
 import graph { Graph }
 import ./measuring { Bounds, measure, outline }
-import ./tracing { Spot, Stroke, attribute, is_same_spot, number, spot, strokes, width }
+import ./tracing {
+  Spot, Stroke, attribute, careless_roads, legal_roads, number, spot, strokes, width,
+}
 
 // A sign in the maze's own units. `lane` is the position of its lane among the page's lanes.
 data Disc { center: Spot, radius: F64, letter: Text, lane: Int }
@@ -37,16 +39,6 @@ fn is_clear(svg: Str, disc: Disc, others: [Disc], lanes: [Stroke], shapes: [Boun
     and others.all(other => (other.center - disc.center).length() > disc.radius + other.radius)
 }
 
-// Each lane is a node twice, once for each direction. The drive is from node 0 to node 1.
-fn roads(lanes: [Stroke], can_follow: fn(Stroke, Stroke) -> Bool) -> Graph {
-  both_ways = lanes + lanes.map(lane => lane.backward())
-  Graph.filled_by(both_ways.size, (edit edges, from) => {
-    for to, next in both_ways {
-      if can_follow(both_ways[from], next) { edges.add(to) }
-    }
-  })
-}
-
 // Follows every route at once, with the signs that it holds so far. Returns the word's signs.
 fn expect_every_route_spells(word: Str, legal: Graph, discs: [Disc]) -> List<Disc> {
   leads_to_shop = legal.reversed().reached([1])
@@ -73,7 +65,7 @@ fn expect_every_route_spells(word: Str, legal: Graph, discs: [Disc]) -> List<Dis
 }
 
 fn expect_shortcuts_miss_one(letters: [Disc], lanes: [Stroke]) {
-  careless = roads(lanes, (lane, next) => is_same_spot(lane.last(), next.first()))
+  careless = careless_roads(lanes)
   var ways: List<List<Int>> = [[0]]
   for left in reverse 0..lanes_between(careless, 0, 1) {
     ways = ways.flat_map(way => {
@@ -102,7 +94,7 @@ fn expect_signs_keep_the_rules(svg: Str, key_svg: Str, word: Str, wanted: Int?) 
     expect is_clear(svg, disc, discs[..at], lanes, shapes)
   }
 
-  legal = roads(lanes, (lane, next) => lane.flows_into(next))
+  legal = legal_roads(lanes)
   letters = expect_every_route_spells(word, legal, discs)
   expect_shortcuts_miss_one(letters, lanes)
 

@@ -3,7 +3,7 @@ import ./maze { Field }
 import ./samples { pose }
 import ./search { Level }
 import ./tiles { Tile, all_tiles }
-import ./tracing { Stroke, least_grass, strokes, width }
+import ./tracing { Stroke, both_ways, least_grass, strokes, width }
 import ./worst_case { driveways, possible_lanes }
 
 const middle = Cell { x: 1, y: 1 }
@@ -24,7 +24,7 @@ fn way_out(side: Direction) -> Stroke {
 test "each tile permits exactly the turns that flow smoothly in its drawing" {
   for tile in all_tiles {
     maze = maze_of(tile)
-    lanes = strokes(tracks(maze).text(), "lanes").flat_map(lane => [lane, lane.backward()])
+    lanes = both_ways(strokes(tracks(maze).text(), "lanes"))
     for entry in Direction.all {
       for exit in Direction.all {
         way_in = way_out(entry).backward()

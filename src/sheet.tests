@@ -1,5 +1,4 @@
 // These tests make real puzzles, and then judge the finished pages by their shapes alone.
-import graph
 import vectors { vec2 }
 import ./collecting { expect_word_game }
 import ./layout { first_track }
@@ -8,7 +7,9 @@ import ./meadow { sign_radius_in }
 import ./measuring { around, measure }
 import ./samples { headings, maze_along, over_the_bridge, pose, round_the_balloon, secret }
 import ./search { Level, find_puzzle }
-import ./tracing { Stroke, attribute, is_same_spot, least_grass, spot, strokes, width }
+import ./tracing {
+  Stroke, attribute, both_ways, is_same_spot, least_grass, legal_roads, spot, strokes, width,
+}
 import ./worst_case { driveways, possible_lanes }
 import ./placing
 
@@ -19,7 +20,7 @@ fn follows(piece: Stroke, lane: Stroke, half_width: F64) -> Bool {
 
 fn expect_key_keeps_to_the_lanes(svg: Str) {
   lanes = strokes(svg, "lanes")
-  both_ways = lanes + lanes.map(lane => lane.backward())
+  ways = both_ways(lanes)
   decks = strokes(svg, "decks")
   key = strokes(svg, "key")
   on_top = strokes(svg, "key-on-bridges")
@@ -29,8 +30,7 @@ fn expect_key_keeps_to_the_lanes(svg: Str) {
   expect follows(key[0], lanes[0], room) and follows(key[key.size - 1], lanes[1], room)
   for at, piece in key {
     if at > 0 { expect key[at - 1].flows_into(piece) }
-    [lane] =
-      both_ways.filter(lane => follows(piece, lane, room)) else panic("the key left its lane")
+    [lane] = ways.filter(lane => follows(piece, lane, room)) else panic("the key left its lane")
 
     // The whole width of the line is to the left of the lane's middle.
     expect lane.first_direction.cross(piece.first() - lane.first()) < -width(svg, "key") / 2.0
@@ -79,13 +79,7 @@ data Solution {
 // Solves the maze from its picture, by flowing from lane to lane.
 fn solve_by_pencil(svg: Str) -> Solution {
   lanes = strokes(svg, "lanes")
-  both_ways = lanes + lanes.map(lane => lane.backward())
-  flows = graph.Graph.filled_by(both_ways.size, (edit edges, from) => {
-    for to, next in both_ways {
-      if both_ways[from].flows_into(next) { edges.add(to) }
-    }
-  })
-
+  flows = legal_roads(lanes)
   route = flows.shortest_path(0, lane => lane == 1) else panic("the picture can't be solved")
   var turnarounds = 0, forks = 0, since_turning = List<Int>()
   for at in 1..route.size {
@@ -147,11 +141,10 @@ test "at every level, the picture is as hard as promised, and the tractor can re
 
 // Lanes that share an end all run the same way there, and never more than two on one side.
 fn expect_only_smooth_three_way_junctions(svg: Str) {
-  lanes = strokes(svg, "lanes")
-  both_ways = lanes + lanes.map(lane => lane.backward())
+  ways = both_ways(strokes(svg, "lanes"))
   var loose_ends = 0
-  for lane in both_ways {
-    meeting = both_ways.filter(other => is_same_spot(other.first(), lane.last()))
+  for lane in ways {
+    meeting = ways.filter(other => is_same_spot(other.first(), lane.last()))
     expect meeting.size <= 3
     expect meeting.all(other => other.first_direction.dot(lane.last_direction).abs() > 0.9999)
     if not meeting.any(other => lane.flows_into(other)) { loose_ends += 1 }

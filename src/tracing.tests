@@ -1,5 +1,6 @@
 // Reads a picture as a child with a pencil would: by the shapes in the SVG, with no knowledge of
 // cells, tiles or poses. It shares no code with the drawing.
+import graph { Graph }
 import vectors { Vec2, vec2 }
 
 pub type Spot = Vec2<F64>
@@ -25,6 +26,26 @@ pub fn is_same_spot(a: Spot, b: Spot) -> Bool { (a - b).length() < 0.3 }
 // Whether a pencil can run on from this stroke into the next, with no gap and no corner.
 pub fn Stroke.flows_into(self, next: Stroke) -> Bool {
   is_same_spot(@last(), next.first()) and @last_direction.dot(next.first_direction) > 0.9999
+}
+
+// Each lane as it's drawn, and then each lane backward.
+pub fn both_ways(lanes: [Stroke]) -> List<Stroke> { lanes + lanes.map(lane => lane.backward()) }
+
+// The nodes are `both_ways(lanes)`. On a page, the drive is from node 0 to node 1.
+fn roads(lanes: [Stroke], can_follow: fn(Stroke, Stroke) -> Bool) -> Graph {
+  ways = both_ways(lanes)
+  Graph.filled_by(ways.size, (edit edges, from) => {
+    for to, next in ways {
+      if can_follow(ways[from], next) { edges.add(to) }
+    }
+  })
+}
+
+pub fn legal_roads(lanes: [Stroke]) -> Graph { roads(lanes, (lane, next) => lane.flows_into(next)) }
+
+// For a driver who will take a sharp corner.
+pub fn careless_roads(lanes: [Stroke]) -> Graph {
+  roads(lanes, (lane, next) => is_same_spot(lane.last(), next.first()))
 }
 
 pub fn Stroke.distance_to(self, spot: Spot) -> F64 {
