@@ -2,29 +2,42 @@
 import graph { Graph }
 import ./measuring { Bounds, measure, outline }
 import ./tracing {
-  Spot, Stroke, attribute, careless_roads, legal_roads, number, spot, strokes, width,
+  Spot, Stroke, attribute, careless_roads, content, elements, legal_roads, spot, strokes, width,
+}
+
+// A sign in the page's units, which are tenths of a millimeter. `markup` is its line of the file.
+pub data DrawnSign { markup: Text, letter: Char, center: Spot, radius: F64 }
+
+fn read_signs(svg: Str) -> List<DrawnSign> {
+  svg.lines().filter(line => line.contains("><circle ")).map(line => {
+    [[disc, _]] = measuring.pictures(line) else panic("a sign is a disc and a letter")
+    [letter] = content(elements(line, "text")[0]).char_list() else panic("a sign has one letter")
+    DrawnSign {
+      markup: line,
+      letter,
+      center: disc.low.mix(disc.high, 0.5),
+      radius: (disc.high.x - disc.low.x) / 2.0,
+    }
+  })
+}
+
+// The signs that show one of the word's letters, in an order that doesn't depend on the file's.
+pub fn signs_showing(svg: Str, word: Str) -> List<DrawnSign> {
+  read_signs(svg)
+    .filter(sign => word.char_list().has(sign.letter))
+    .sorted_by(sign => sign.markup[..])
 }
 
 // A sign in the maze's own units. `lane` is the position of its lane among the page's lanes.
-data Disc { center: Spot, radius: F64, letter: Text, lane: Int }
+data Disc { center: Spot, radius: F64, letter: Char, lane: Int }
 
-fn sign_lines(svg: Str) -> List<Str> { svg.lines().filter(line => line.contains("><circle ")) }
-
-fn between(text: Str, before: Str, after: Str) -> Text {
-  (text.cut_text(before).1 else panic("it isn't there")).cut_text(after).0
-}
-
-fn read_signs(svg: Str) -> List<Disc> {
-  lanes = strokes(svg, "lanes")
-  unit = Bounds { low: spot("0", "0"), high: spot("1", "1") }.transformed(measure(svg).fit)
-  scale = unit.high.x - unit.low.x
-  sign_lines(svg).map(line => {
-    [[disc, _]] = measuring.pictures(line) else panic("a sign is a disc and a letter")
-    center = (disc.low.mix(disc.high, 0.5) - unit.low) * (1.0 / scale)
+fn discs_on_lanes(svg: Str) -> List<Disc> {
+  (lanes, fit) = (strokes(svg, "lanes"), measure(svg).fit)
+  read_signs(svg).map(sign => {
+    center = (sign.center - fit.shift) * (1.0 / fit.scale)
     lane =
       lanes.find_where(lane => lane.distance_to(center) < 0.5) else panic("a sign is off its lane")
-    letter = between(line.cut_text("<text").1 else "", ">", "<")
-    Disc { center, radius: (disc.high.x - disc.low.x) / 2.0 / scale, letter, lane }
+    Disc { center, radius: sign.radius / fit.scale, letter: sign.letter, lane }
   })
 }
 
@@ -50,7 +63,7 @@ fn expect_every_route_spells(word: Str, legal: Graph, discs: [Disc]) -> List<Dis
       held.push_unique(at)
     }
 
-    expect word.starts_with(held.map(at => discs[at].letter).join(""))
+    expect word.starts_with(held.map(at => "{discs[at].letter}").join(""))
     if seen.has((node, held)) { continue }
     seen.add((node, held))
     if node == 1 { endings.push(held) }
@@ -87,7 +100,7 @@ fn lanes_between(careless: Graph, from: Int, to: Int) -> Int {
 // Returns how many decoys there are.
 fn expect_signs_keep_the_rules(svg: Str, key_svg: Str, word: Str, wanted: Int?) -> Int {
   lanes = strokes(svg, "lanes")
-  discs = read_signs(svg)
+  discs = discs_on_lanes(svg)
   shapes = measure(svg).pictures.flat_map(picture => picture)
   for at, disc in discs {
     expect disc.lane >= 2 and discs[..at].all(other => other.lane != disc.lane)
@@ -103,7 +116,7 @@ fn expect_signs_keep_the_rules(svg: Str, key_svg: Str, word: Str, wanted: Int?) 
   expect last_at is some(at) and 2 * at >= key.size
 
   decoys = discs.filter(disc => not letters.has(disc))
-  expect decoys.all(decoy => not word.contains(decoy.letter))
+  expect decoys.all(decoy => not word.char_list().has(decoy.letter))
   if wanted is some(count) {
     expect decoys.size == count
     return count
@@ -118,7 +131,7 @@ fn expect_signs_keep_the_rules(svg: Str, key_svg: Str, word: Str, wanted: Int?) 
     is_taken = [lane, lane + lanes.size].any(node => is_reached[node] and leads_to_shop[node])
     if is_taken or decoys.any(decoy => decoy.lane == lane) { continue }
     for center in lanes[lane].points {
-      extra = Disc { center, radius: discs[0].radius + 5.0, letter: "", lane }
+      extra = Disc { ..discs[0], center, radius: discs[0].radius + 5.0, lane }
       expect not is_clear(svg, extra, discs, lanes, shapes)
     }
   }
@@ -127,46 +140,39 @@ fn expect_signs_keep_the_rules(svg: Str, key_svg: Str, word: Str, wanted: Int?) 
 }
 
 fn expect_signs_look_alike(svg: Str) {
-  looks = sign_lines(svg).map(line => between(line, "><circle", "</text>"))
-  expect looks.all(look => look[..look.size - 1] == looks[0][..look.size - 1])
+  looks = read_signs(svg).map(sign => content(sign.markup).replace(">{sign.letter}<", "><"))
+  expect looks.all(look => look == looks[0])
 }
 
 // The key's page ends with the same signs, so they're over its line. They keep off its arrows.
 fn expect_key_shows_signs(svg: Str, key_svg: Str) {
-  expect sign_lines(key_svg) == sign_lines(svg) and measure(key_svg) == measure(svg)
+  expect read_signs(key_svg) == read_signs(svg) and measure(key_svg) == measure(svg)
   expect not (key_svg.cut_text("><circle ").1 else "").contains(" id=")
   numbers = attribute(key_svg, "arrows", "d").words().filter(word => not word[0].is_letter())
   corners = numbers.chunks(2).map(pair => spot(pair[0], pair[1]))
-  expect read_signs(svg)
+  expect discs_on_lanes(svg)
     .all(disc => corners.all(corner => (corner - disc.center).length() > disc.radius))
 }
 
 // What's written in each box under the meadow, from left to right.
 fn box_contents(svg: Str) -> List<Text> {
-  elements = between(svg, "secret word?", "<g ").split('<').map(element => "{element}")
-  texts = elements.filter(element => element.starts_with("text "))
-  boxes = elements.filter(element => element.starts_with("rect ")).map(element => outline(element))
+  after_prompt = svg.cut_text("secret word?").1 else panic("the boxes have a line over them")
+  row = after_prompt.cut_text("<g ").0
+  texts = elements(row, "text")
+  boxes = elements(row, "rect").map(element => outline(element))
   boxes.sorted_by(box => box.low.x).map(box => {
-    texts.filter(text => box.holds(outline(text))).map(text => text.cut('>').1 else "").join("")
+    texts.filter(text => box.holds(outline(text))).map(text => content(text)).join("")
   })
 }
 
-// The signs that show one of the word's letters, exactly as they're drawn.
-pub fn word_signs(svg: Str, word: Str) -> List<Text> {
-  sign_lines(svg)
-    .filter(line => word.chars.any(letter => line.contains(">{letter}</text>")))
-    .map(line => "{line}")
-    .sorted()
-}
-
 // Tries each sign that could be read next. Each is a letter, and how far along the page it is.
-fn can_read(word: Str, unread: [(Text, F64)]) -> Bool {
+fn can_read(word: Str, unread: [(Char, F64)]) -> Bool {
   if word.is_empty() { return true }
   for at, (letter, millimeters) in unread {
     // The file's numbers are in hundredths of a millimeter, so this is under 5.
     is_next = unread.all(other => millimeters - other.1 < 4.995)
     if is_next
-        and word.starts_with(letter)
+        and Char(word[0]) == letter
         and can_read(word[1..], unread[..at] + unread[at + 1..]) {
       return true
     }
@@ -177,14 +183,9 @@ fn can_read(word: Str, unread: [(Text, F64)]) -> Bool {
 
 // Whether the word's own signs can be read as the word, down the page or across it.
 fn page_spells(svg: Str, word: Str) -> Bool {
-  signs = word_signs(svg, word).map(line => {
-    [x, y] = between(line, "translate(", ")").words().map(text => number(text) / 10.0)
-      else panic("a sign has a center")
-    (between(line.cut_text("<text").1 else "", ">", "<"), x, y)
-  })
-
-  can_read(word, signs.map(((letter, _, y)) => (letter, y)))
-    or can_read(word, signs.map(((letter, x, _)) => (letter, x)))
+  signs = signs_showing(svg, word)
+  can_read(word, signs.map(sign => (sign.letter, sign.center.y / 10.0)))
+    or can_read(word, signs.map(sign => (sign.letter, sign.center.x / 10.0)))
 }
 
 // Returns how many decoys there are. `wanted` is the number that was asked for, if any.

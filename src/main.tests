@@ -1,6 +1,6 @@
 // These tests run the real main on a simulated machine.
 import server/scenarios { CommandResult, read_file, run_command, write_file }
-import ./collecting { expect_word_game, word_signs }
+import ./collecting { expect_word_game, signs_showing }
 import ./tracing { attribute }
 
 fn with_tool(scene: fn()) { scenarios.run(main, autostart: false, scene) }
@@ -202,11 +202,11 @@ test "the number of decoys moves no letter of the word, and always gives the sam
     with scenarios {
   set_time_limit(120s)
   with_tool(() => {
-    usual = word_signs(run_command("-l easy -s 3 -w CARROT").stdout, "CARROT")
+    usual = signs_showing(run_command("-l easy -s 3 -w CARROT").stdout, "CARROT")
     expect usual.size == 6
     for count in [0, 1, 7, 10] {
       page = run_command("-l easy -s 3 -w CARROT -d {count}").stdout
-      expect word_signs(page, "CARROT") == usual
+      expect signs_showing(page, "CARROT") == usual
       expect run_command("-l easy -s 3 -w carrot -d {count}").stdout == page
     }
   })

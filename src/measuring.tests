@@ -1,6 +1,6 @@
 // Measures what a page's scenery covers, from its SVG. It shares no code with the drawing.
 import vectors { vec2 }
-import ./tracing { Spot, Stroke, number, spot }
+import ./tracing { Spot, Stroke, attribute_in, content, elements, number, spot }
 
 pub data Bounds { low: Spot, high: Spot }
 
@@ -36,22 +36,27 @@ pub fn Bounds.comes_within(self, gap: F64, lane: Stroke) -> Bool {
   lane.points.any(point => @distance_to(point) < gap)
 }
 
-// Applies the value of a `transform` attribute.
-pub fn Bounds.transformed(self, transform: Str) -> Bounds {
-  words = transform.replace("(", " ").replace(")", " ")
-  (shift, scale) = match words.words().list() {
-    ["translate", x, y] => (spot(x, y), 1.0)
-    ["translate", x, y, "scale", factor] => (spot(x, y), number(factor))
+// Scales a group's shapes, and then shifts them.
+pub data Transform { shift: Spot, scale: F64 }
+
+fn transform_of(group: Str) -> Transform {
+  value = attribute_in(group, "transform") else panic("the group has no place")
+  words = value.replace("(", " ").replace(")", " ")
+  match words.words().list() {
+    ["translate", x, y] => Transform { shift: spot(x, y), scale: 1.0 }
+    ["translate", x, y, "scale", factor] => Transform { shift: spot(x, y), scale: number(factor) }
     else => panic("a transform that can't be measured")
   }
-
-  around([@low * scale + shift, @high * scale + shift])
 }
 
-fn value(tag: Str, name: Str) -> Text? { (try tag.cut_text(" {name}=\"").1).cut('"').0 }
+pub fn Bounds.transformed(self, transform: Transform) -> Bounds {
+  around([@low, @high].map(corner => corner * transform.scale + transform.shift))
+}
 
 // SVG takes a missing coordinate as 0.
-fn pair(tag: Str, x: Str, y: Str) -> Spot { spot(value(tag, x) else "0", value(tag, y) else "0") }
+fn pair(tag: Str, x: Str, y: Str) -> Spot {
+  spot(attribute_in(tag, x) else "0", attribute_in(tag, y) else "0")
+}
 
 // A path's ends and control points. Its curves stay between them.
 fn corners(path: Str) -> List<Spot> {
@@ -83,7 +88,6 @@ fn corners(path: Str) -> List<Spot> {
 // Bold capitals in the page's fonts average less than this, as a share of the font's size.
 const letter_size = 0.85
 
-// `element` runs from just after a shape's < to the next one.
 pub fn outline(element: Str) -> Bounds {
   corner = pair(element, "x", "y")
   center = around([pair(element, "cx", "cy")])
@@ -91,11 +95,10 @@ pub fn outline(element: Str) -> Bounds {
     "rect" => around([corner, corner + pair(element, "width", "height")])
     "circle" => center.grown(pair(element, "r", "r").x)
     "ellipse" => center.grown(pair(element, "rx", "ry").max_abs_component())  // It may be rotated.
-    "path" => around(corners(value(element, "d") else panic("a path has data")))
+    "path" => around(corners(attribute_in(element, "d") else panic("a path has data")))
     "text" => {
-      letters = element.cut('>').1 else panic("a tag ends")
-      size = letter_size * number(value(element, "font-size") else panic("text has a size"))
-      half_width = size * F64(letters.size) / 2.0
+      size = letter_size * number(attribute_in(element, "font-size") else panic("text has a size"))
+      half_width = size * F64(content(element).size) / 2.0
       around([corner - vec2(half_width, size), corner + vec2(half_width, 0.0)])
     }
     else => panic("a shape that can't be measured")
@@ -108,17 +111,17 @@ pub type Picture = List<Bounds>
 pub data Scene {
   paper: Bounds,
   meadow: Bounds,
-  fit: Text,                // the transform from the maze's units to the paper's
+  fit: Transform,           // from the maze's units to the paper's
   pictures: List<Picture>,  // in the maze's units: the tractor, the shop and then the props
 }
 
 pub fn measure(svg: Str) -> Scene {
-  rectangles = svg.split('<').filter(element => element.starts_with("rect "))
+  rectangles = elements(svg, "rect")
   (_, some(maze)) = svg.cut_text("<g") else panic("the maze is a group")
   Scene {
     paper: outline(rectangles[0]),
     meadow: outline(rectangles[1]),
-    fit: value(maze.cut('>').0, "transform") else panic("the maze is fitted"),
+    fit: transform_of(maze),
     pictures: pictures(maze),
   }
 }
@@ -133,8 +136,9 @@ pub fn pictures(svg: Str) -> List<Picture> {
     } else if element.starts_with("/g>") {
       if groups.pop() is none { break }
     } else if groups.size > 0 and not element.starts_with("/") {
-      pen = (groups + [element]).filter_map(tag => value(tag, "stroke-width")).last() else "0"
-      place = value(groups[0], "transform") else panic("a picture has a place")
+      pen = (groups + [element]).filter_map(tag => attribute_in(tag, "stroke-width")).last()
+        else "0"
+      place = transform_of(groups[0])
       found[found.size - 1].push(outline(element).grown(number(pen) / 2.0).transformed(place))
     }
   }

@@ -291,12 +291,8 @@ test "at every level, a word keeps the rules, and only shrinks the maze, by less
     expect layers(with_word) == layers(plain)
     expect layers(plain).all(id => attribute(with_word, id, "d") == attribute(plain, id, "d"))
     expect measure(with_word).pictures == measure(plain).pictures
-    expect 0.9 < scale(with_word) / scale(plain) <= 1.0
+    expect 0.9 < measure(with_word).fit.scale / measure(plain).fit.scale <= 1.0
   }
-}
-
-fn scale(svg: Str) -> F64 {
-  tracing.number(measure(svg).fit.cut_last('(').1?.trim_suffix(")") else "")
 }
 
 test "whatever the seed, a sign is on the meadow, and hides neither the tractor nor the shop" {

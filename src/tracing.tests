@@ -76,10 +76,22 @@ pub fn Stroke.comes_within(self, gap: F64, other: Stroke) -> Bool {
 // Two things with less grass than this between them look as if they touch.
 pub const least_grass = 8.0
 
+// The elements of one kind, such as "rect". Each runs from just after its < to the next one.
+pub fn elements(svg: Str, kind: Str) -> List<Text> {
+  svg.split('<').filter(element => element.starts_with("{kind} ")).map(element => "{element}")
+}
+
+// What follows an element's opening tag, such as the words of a text.
+pub fn content(element: Str) -> Text { element.cut('>').1 else panic("a tag ends") }
+
+// Looks no further than the end of the element's opening tag.
+pub fn attribute_in(element: Str, name: Str) -> Text? {
+  (try element.cut('>').0.cut_text(" {name}=\"").1).cut('"').0
+}
+
 pub fn attribute(svg: Str, id: Str, name: Str) -> Text {
-  (_, some(after_id)) = svg.cut_text(" id=\"{id}\"") else panic("no element has that id")
-  (_, some(value)) = after_id.cut('>').0.cut_text(" {name}=\"") else panic("no such attribute")
-  value.cut('"').0
+  element = svg.cut_text(" id=\"{id}\"").1 else panic("no element has that id")
+  attribute_in(element, name) else panic("no such attribute")
 }
 
 pub fn number(word: Str) -> F64 { word.to_float() else panic("not a number") }
