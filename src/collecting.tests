@@ -41,6 +41,8 @@ fn discs_on_lanes(svg: Str) -> List<Disc> {
   })
 }
 
+fn scenery_shapes(svg: Str) -> List<Bounds> { measure(svg).pictures.flat_map(picture => picture) }
+
 // Whether a disc on this lane would keep clear of all else. `others` are the other signs.
 fn is_clear(svg: Str, disc: Disc, others: [Disc], lanes: [Stroke], shapes: [Bounds]) -> Bool {
   (edges, walls) = (width(svg, "edges") / 2.0, width(svg, "walls") / 2.0)
@@ -52,17 +54,18 @@ fn is_clear(svg: Str, disc: Disc, others: [Disc], lanes: [Stroke], shapes: [Boun
     and others.all(other => (other.center - disc.center).length() > disc.radius + other.radius)
 }
 
-// Follows every route at once, with the signs that it holds so far. Returns the word's signs.
-fn expect_every_route_spells(word: Str, legal: Graph, discs: [Disc]) -> List<Disc> {
+// Follows every route at once, with the signs that it holds so far. They all have to end with the
+// same ones, which it returns.
+fn signs_collected(word: Str, lanes: [Stroke], discs: [Disc]) -> List<Disc> {
+  legal = legal_roads(lanes)
   leads_to_shop = legal.reversed().reached([1])
   var seen = Set<(Int, List<Int>)>(), waiting: List<(Int, List<Int>)> = [(0, [])]
   var endings = List<List<Int>>()
   while waiting.pop() is some((node, before)) {
     var held = copy before
-    if discs.find_where(disc => disc.lane == node % (legal.node_count / 2)) is some(at) {
-      held.push_unique(at)
-    }
+    if discs.find_where(disc => disc.lane == node % lanes.size) is some(at) { held.push_unique(at) }
 
+    // Stopping at the first wrong letter keeps a bad page from making the search huge.
     expect word.starts_with(held.map(at => "{discs[at].letter}").join(""))
     if seen.has((node, held)) { continue }
     seen.add((node, held))
@@ -73,7 +76,6 @@ fn expect_every_route_spells(word: Str, legal: Graph, discs: [Disc]) -> List<Dis
   }
 
   [held] = endings else panic("routes collect different signs")
-  expect held.size == word.size
   held.map(at => discs[at])
 }
 
@@ -97,48 +99,52 @@ fn lanes_between(careless: Graph, from: Int, to: Int) -> Int {
   (careless.shortest_path(from, node => node == to) else panic("the lanes are connected")).size - 1
 }
 
-// Returns how many decoys there are.
-fn expect_signs_keep_the_rules(svg: Str, key_svg: Str, word: Str, wanted: Int?) -> Int {
-  lanes = strokes(svg, "lanes")
-  discs = discs_on_lanes(svg)
-  shapes = measure(svg).pictures.flat_map(picture => picture)
+// The first two lanes are the driveways.
+fn expect_signs_stand_clear(svg: Str, discs: [Disc]) {
+  (lanes, shapes) = (strokes(svg, "lanes"), scenery_shapes(svg))
   for at, disc in discs {
     expect disc.lane >= 2 and discs[..at].all(other => other.lane != disc.lane)
     expect is_clear(svg, disc, discs[..at], lanes, shapes)
   }
+}
 
-  legal = legal_roads(lanes)
-  letters = expect_every_route_spells(word, legal, discs)
-  expect_shortcuts_miss_one(letters, lanes)
-
+fn expect_in_second_half_of_key(key_svg: Str, disc: Disc) {
   key = strokes(key_svg, "key")
-  last_at = key.find_where(piece => piece.distance_to(letters[word.size - 1].center) < 10.0)
-  expect last_at is some(at) and 2 * at >= key.size
+  nearby = key.find_where(piece => piece.distance_to(disc.center) < 10.0)
+  expect nearby is some(at) and 2 * at >= key.size
+}
 
-  decoys = discs.filter(disc => not letters.has(disc))
-  expect decoys.all(decoy => not word.char_list().has(decoy.letter))
-  if wanted is some(count) {
-    expect decoys.size == count
-    return count
-  }
-
-  expect decoys.size <= word.size
-  if decoys.size == word.size { return decoys.size }
-
-  // There's no room for another, with a little to spare, on any lane that no route takes.
+// Even with a little to spare, no sign would fit on any empty lane that no route takes.
+fn expect_no_room_for_another_decoy(svg: Str, discs: [Disc]) {
+  (lanes, shapes) = (strokes(svg, "lanes"), scenery_shapes(svg))
+  legal = legal_roads(lanes)
   (is_reached, leads_to_shop) = (legal.reached([0]), legal.reversed().reached([1]))
   for lane in 2..lanes.size {
     is_taken = [lane, lane + lanes.size].any(node => is_reached[node] and leads_to_shop[node])
-    if is_taken or decoys.any(decoy => decoy.lane == lane) { continue }
+    if is_taken or discs.any(disc => disc.lane == lane) { continue }
     for center in lanes[lane].points {
       extra = Disc { ..discs[0], center, radius: discs[0].radius + 5.0, lane }
       expect not is_clear(svg, extra, discs, lanes, shapes)
     }
   }
-
-  decoys.size
 }
 
+// How many signs show a letter that isn't in the word.
+pub fn count_decoys(svg: Str, word: Str) -> Int {
+  read_signs(svg).size - signs_showing(svg, word).size
+}
+
+fn expect_enough_decoys(svg: Str, discs: [Disc], word: Str, asked: Int?) {
+  count = count_decoys(svg, word)
+  if asked is not none {
+    expect count == asked
+  } else if count != word.size {
+    expect count < word.size
+    expect_no_room_for_another_decoy(svg, discs)
+  }
+}
+
+// They differ only in their letters, and in the opening tags that place them.
 fn expect_signs_look_alike(svg: Str) {
   looks = read_signs(svg).map(sign => content(sign.markup).replace(">{sign.letter}<", "><"))
   expect looks.all(look => look == looks[0])
@@ -188,13 +194,23 @@ fn page_spells(svg: Str, word: Str) -> Bool {
     or can_read(word, signs.map(sign => (sign.letter, sign.center.x / 10.0)))
 }
 
-// Returns how many decoys there are. `wanted` is the number that was asked for, if any.
-pub fn expect_word_game(svg: Str, key_svg: Str, word: Str, wanted: Int? = none) -> Int {
+// `decoys` is the number that was asked for, if any.
+pub fn expect_word_game(svg: Str, key_svg: Str, word: Str, decoys: Int? = none) {
+  (lanes, discs) = (strokes(svg, "lanes"), discs_on_lanes(svg))
   expect_signs_look_alike(svg)
+  expect_signs_stand_clear(svg, discs)
   expect_key_shows_signs(svg, key_svg)
+
+  letters = signs_collected(word, lanes, discs)
+  expect letters.map(disc => disc.letter) == word.char_list()
+  expect_shortcuts_miss_one(letters, lanes)
+  expect_in_second_half_of_key(key_svg, letters[word.size - 1])
+
+  expect discs.all(disc => letters.has(disc) or not word.char_list().has(disc.letter))
+  expect_enough_decoys(svg, discs, word, decoys)
+
   expect box_contents(svg) == List.filled(word.size, "")
   expect box_contents(key_svg) == word.char_list().map(letter => "{letter}")
   expect not svg.upper_ascii().contains(word)
   expect not page_spells(svg, word) or Set.of(word.char_list()).size == 1
-  expect_signs_keep_the_rules(svg, key_svg, word, wanted)
 }

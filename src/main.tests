@@ -1,6 +1,6 @@
 // These tests run the real main on a simulated machine.
 import server/scenarios { CommandResult, read_file, run_command, write_file }
-import ./collecting { expect_word_game, signs_showing }
+import ./collecting { count_decoys, expect_word_game, signs_showing }
 import ./tracing { attribute }
 
 fn with_tool(scene: fn()) { scenarios.run(main, autostart: false, scene) }
@@ -109,7 +109,8 @@ fn play(arguments: Str, word: Str, decoys: Int? = none) -> Int {
   key = read_file("key.svg") else panic("the key was saved")
   expect maze.count("Stuck") == 1 and maze.contains(">{word_advice}</text>")
   expect not key.contains("Stuck")
-  count = expect_word_game(maze, key, word, decoys)
+  expect_word_game(maze, key, word, decoys)
+  count = count_decoys(maze, word)
 
   // There are only fewer than expected for a given seed, and that's the only time it says anything.
   is_short = count < (decoys else word.size)

@@ -282,7 +282,7 @@ test "at every level, a word keeps the rules, and only shrinks the maze, by less
   puzzle = find_puzzle(each(Level.all), 3)
   hidden = placing.hide(puzzle, secret("quince"), 3)
   (maze_page, key_page) = (maze_sheet(puzzle, "", hidden), key_sheet(puzzle, "", hidden))
-  _ = expect_word_game(maze_page, key_page, "QUINCE")
+  expect_word_game(maze_page, key_page, "QUINCE")
 
   for (with_word, plain) in [
     (maze_page, maze_sheet(puzzle, "")),
