@@ -3,7 +3,58 @@ import server/scenarios { CommandResult, read_file, run_command, write_file }
 import ./collecting { count_decoys, expect_word_game, signs_showing }
 import ./tracing { attribute }
 
+const advice = "Stuck, or going round in circles? Lift your pencil and begin again at START."
+
+const word_advice =
+  "Stuck, or going round in circles? Rub out your letters and begin again at START."
+
 fn with_tool(scene: fn()) { scenarios.run(main, autostart: false, scene) }
+
+fn saved(name: Str) -> Text { read_file(name) else panic("the page wasn't saved") }
+
+fn seed_at_foot(page: Str) -> Text {
+  (page.cut_text("Seed: ").1 else panic("the page names its seed")).cut('<').0
+}
+
+// The command may name maze.svg and key.svg, which aren't there, and old.svg, which is.
+fn run_touching_no_file(arguments: Str) -> CommandResult {
+  write_file("old.svg", "an earlier page")
+  result = run_command(arguments)
+  expect read_file("maze.svg") is none and read_file("key.svg") is none
+  expect read_file("old.svg") == "an earlier page"
+  result
+}
+
+const new_and_old_files: List<Text> = [
+  "--key key.svg",
+  "--out old.svg --key key.svg",
+  "--out maze.svg --key old.svg",
+]
+
+fn few_decoys(count: Int) -> Text {
+  noun = if count == 1 { "decoy" } else { "decoys" }
+  "tractor-maze: this maze has {count} {noun}, so leave out --seed to get one for each letter\n"
+}
+
+// Saves maze.svg and key.svg with this word, checks them, and returns how many decoys they have.
+fn play(word: Str, level: Level = :easy, seed: u64? = none, decoys: Int? = none) -> Int {
+  var arguments = "--level {level.name} --word {word} --out maze.svg --key key.svg"
+  if seed is some(given) { arguments.add(" --seed {given}") }
+  if decoys is some(asked) { arguments.add(" --decoys {asked}") }
+  result = run_command(arguments)
+
+  (maze, key, capitals) = (saved("maze.svg"), saved("key.svg"), word.upper_ascii())
+  expect maze.count("Stuck") == 1 and maze.contains(">{word_advice}</text>")
+  expect not key.contains("Stuck")
+  expect_word_game(maze, key, capitals, decoys)
+
+  // There are only fewer than expected for a given seed, and that's the only time it says anything.
+  count = count_decoys(maze, capitals)
+  is_short = count < (decoys else word.size)
+  expect seed is not none or not is_short
+  expect result == CommandResult { stderr: if is_short { few_decoys(count) } else { "" } }
+  count
+}
 
 test "a maze is printed, or saved with --out" with scenarios {
   with_tool(() => {
@@ -19,8 +70,7 @@ test "a maze is printed, or saved with --out" with scenarios {
 test "the seed that's printed on a random maze makes it again" with scenarios {
   with_tool(() => {
     first = run_command("--level easy").stdout
-    (_, some(rest)) = first.cut_text("Seed: ") else panic("the page names its seed")
-    expect run_command("--level easy --seed {rest.cut('<').0}").stdout == first
+    expect run_command("--level easy --seed {seed_at_foot(first)}").stdout == first
   })
 }
 
@@ -28,17 +78,12 @@ test "--key saves the same maze with its route, which the maze's own page doesn'
     with scenarios {
   with_tool(() => {
     maze = run_command("--level easy --key key.svg").stdout
-    key = read_file("key.svg") else panic("the key was saved")
+    key = saved("key.svg")
     expect attribute(key, "lanes", "d") == attribute(maze, "lanes", "d")
     expect key.contains("id=\"arrows\"") and not maze.contains("id=\"arrows\"")
     expect not maze.contains("id=\"key")
   })
 }
-
-const advice = "Stuck, or going round in circles? Lift your pencil and begin again at START."
-
-const word_advice =
-  "Stuck, or going round in circles? Rub out your letters and begin again at START."
 
 test "a maze's page tells a stuck child what to do, once, and its key doesn't" with scenarios {
   set_time_limit(120s)
@@ -50,12 +95,9 @@ test "a maze's page tells a stuck child what to do, once, and its key doesn't" w
   )
   with_tool(() => {
     expect run_command(arguments) == CommandResult {}
-    maze = read_file("maze.svg") else panic("the maze was saved")
+    maze = saved("maze.svg")
     expect maze.count(advice) == 1 and maze.contains(">{advice}</text>")
-    if arguments.contains("--key") {
-      key = read_file("key.svg") else panic("the key was saved")
-      expect not key.contains("Stuck")
-    }
+    if arguments.contains("--key") { expect not saved("key.svg").contains("Stuck") }
   })
 }
 
@@ -63,8 +105,8 @@ test "a file that's named for both pages holds just the maze, with its advice" w
   with_tool(() => {
     result = run_command("--level easy --seed 3 --out both.svg --key both.svg")
     expect result.exit_code == 2 and result.stdout == "" and result.stderr.contains("--key")
-    saved = read_file("both.svg") else panic("the maze was saved")
-    expect saved.count(advice) == 1 and not saved.contains("id=\"key")
+    page = saved("both.svg")
+    expect page.count(advice) == 1 and not page.contains("id=\"key")
   })
 }
 
@@ -97,35 +139,13 @@ test "a file that can't be saved exits with 1" with scenarios {
   })
 }
 
-fn few_decoys(count: Int) -> Text {
-  noun = if count == 1 { "decoy" } else { "decoys" }
-  "tractor-maze: this maze has {count} {noun}, so leave out --seed to get one for each letter\n"
-}
-
-// Runs the command, and returns how many decoys are on the pages that it saves.
-fn play(arguments: Str, word: Str, decoys: Int? = none) -> Int {
-  result = run_command("{arguments} --out maze.svg --key key.svg")
-  maze = read_file("maze.svg") else panic("the maze was saved")
-  key = read_file("key.svg") else panic("the key was saved")
-  expect maze.count("Stuck") == 1 and maze.contains(">{word_advice}</text>")
-  expect not key.contains("Stuck")
-  expect_word_game(maze, key, word, decoys)
-  count = count_decoys(maze, word)
-
-  // There are only fewer than expected for a given seed, and that's the only time it says anything.
-  is_short = count < (decoys else word.size)
-  expect arguments.contains("--seed") or not is_short
-  expect result == CommandResult { stderr: if is_short { few_decoys(count) } else { "" } }
-  count
-}
-
 test "--word saves pages that keep the rules of the game" with scenarios {
   set_time_limit(120s)
   with_tool(() => {
-    expect play("--level easy --seed 1 --word CARROT", "CARROT") == 5
-    expect play("--level easy --seed 2 -w egg", "EGG") == 0
-    expect play("--seed 2 --word Strawberry", "STRAWBERRY") == 10
-    _ = play("--level easy --word BLACKTHORN", "BLACKTHORN")
+    expect play("CARROT", seed: 1) == 5
+    expect play("egg", seed: 2) == 0
+    expect play("Strawberry", level: :medium, seed: 2) == 10
+    _ = play("BLACKTHORN")
   })
 }
 
@@ -133,10 +153,10 @@ test "where the most even signs would spell the word down or across the page, th
     with scenarios {
   set_time_limit(120s)
   with_tool(() => {
-    expect play("--level easy --seed 338 --word CARROT", "CARROT") == 0
-    expect play("--level easy --seed 35 --word APPLE", "APPLE") == 0
-    expect play("--seed 638793 --word APPLE --decoys 0", "APPLE", decoys: 0) == 0
-    expect play("--level easy --seed 37 --word CARROT", "CARROT") == 6
+    expect play("CARROT", seed: 338) == 0
+    expect play("APPLE", seed: 35) == 0
+    expect play("APPLE", level: :medium, seed: 638793, decoys: 0) == 0
+    expect play("CARROT", seed: 37) == 6
   })
 }
 
@@ -155,36 +175,31 @@ test "with a word and no seed, the seed at the foot is one that fits" with scena
   with_tool(() => {
     Random.below.answer_next(215)
     first = run_command("--level easy --word BLACKTHORN")
-    (_, some(rest)) = first.stdout.cut_text("Seed: ") else panic("the page names its seed")
+    seed = seed_at_foot(first.stdout)
     expect first.exit_code == 0 and Random.below.calls[0].result == 215
-    expect not first.stdout.contains("Seed: 215<")
-    expect run_command("--level easy --word BLACKTHORN --seed {rest.cut('<').0}") == first
+    expect seed != "215"
+    expect run_command("--level easy --word BLACKTHORN --seed {seed}") == first
   })
 }
 
 test "a word that doesn't fit the given seed exits with 3, and touches no file" with scenarios {
-  files = each("--key key.svg", "--out old.svg --key key.svg", "--out maze.svg --key old.svg")
+  files = each(new_and_old_files)
   with_tool(() => {
-    write_file("old.svg", "an earlier page")
-    expect run_command("--level easy --seed 215 --word BLACKTHORN {files}") == CommandResult {
-      exit_code: 3,
-      stderr: "tractor-maze: --word doesn't fit this maze, so try another seed or a shorter word\n",
-    }
-
-    expect read_file("maze.svg") is none and read_file("key.svg") is none
-    expect read_file("old.svg") == "an earlier page"
+    expect run_touching_no_file("--level easy --seed 215 --word BLACKTHORN {files}")
+      == CommandResult {
+        exit_code: 3,
+        stderr: "tractor-maze: --word doesn't fit this maze, so try another seed or a shorter word\n",
+      }
   })
 }
 
 test "a word that isn't 3 to 10 letters from A to Z is a wrong command line" with scenarios {
   with_tool(() => {
     for word in ["OX", "CAULIFLOWER --out maze.svg", "CAFÉ --out maze.svg"] {
-      expect run_command("--level easy --seed 1 --word {word}") == CommandResult {
+      expect run_touching_no_file("--level easy --seed 1 --word {word}") == CommandResult {
         exit_code: 2,
         stderr: "tractor-maze: --word must be 3 to 10 letters from A to Z (see --help)\n",
       }
-
-      expect read_file("maze.svg") is none
     }
   })
 }
@@ -193,9 +208,9 @@ test "--decoys saves pages with that many, even if it's more than the word has l
     with scenarios {
   set_time_limit(120s)
   with_tool(() => {
-    _ = play("--level easy --seed 1 --word CARROT --decoys 0", "CARROT", decoys: 0)
-    _ = play("--level easy --seed 1 -w egg -d 4", "EGG", decoys: 4)
-    _ = play("--seed 2 --word Pea --decoys 10", "PEA", decoys: 10)
+    _ = play("CARROT", seed: 1, decoys: 0)
+    _ = play("egg", seed: 1, decoys: 4)
+    _ = play("Pea", level: :medium, seed: 2, decoys: 10)
   })
 }
 
@@ -217,29 +232,25 @@ test "the number of decoys moves no letter of the word, and always gives the sam
 test "decoys that don't fit the given seed exit with 3, and touch no file" with scenarios {
   set_time_limit(120s)
   asked = each("--seed 1 --decoys 6", "--seed 2 --decoys 1")
-  files = each("--key key.svg", "--out old.svg --key key.svg", "--out maze.svg --key old.svg")
+  files = each(new_and_old_files)
   with_tool(() => {
-    write_file("old.svg", "an earlier page")
-    expect run_command("--level easy --word CARROT {asked} {files}") == CommandResult {
+    expect run_touching_no_file("--level easy --word CARROT {asked} {files}") == CommandResult {
       exit_code: 3,
       stderr: "tractor-maze: --decoys is more than this maze has room for, so try another seed or fewer\n",
     }
-
-    expect read_file("maze.svg") is none and read_file("key.svg") is none
-    expect read_file("old.svg") == "an earlier page"
   })
 }
 
 test "if the word doesn't fit, it gets the blame, whatever the decoys" with scenarios {
   count = each(0, 10)
   with_tool(() => {
-    expect run_command("--level easy --seed 215 --word BLACKTHORN --decoys {count} --key key.svg")
+    expect run_touching_no_file(
+      "--level easy --seed 215 --word BLACKTHORN --decoys {count} --key key.svg"
+    )
       == CommandResult {
         exit_code: 3,
         stderr: "tractor-maze: --word doesn't fit this maze, so try another seed or a shorter word\n",
       }
-
-    expect read_file("key.svg") is none
   })
 }
 
@@ -248,7 +259,7 @@ test "with no seed, one is picked that fits both the word and its decoys" with s
   set_time_limit(120s)
   with_tool(() => {
     for seed in [215, 1, 3] { Random.below.answer_next(seed) }
-    _ = play("--level easy --word BLACKTHORN --decoys 6", "BLACKTHORN", decoys: 6)
+    _ = play("BLACKTHORN", decoys: 6)
     expect read_file("maze.svg") == run_command("-l easy -s 3 -w BLACKTHORN -d 6").stdout
   })
 }
@@ -258,7 +269,7 @@ test "with no seed and no --decoys, one is picked that has a decoy for each lett
   set_time_limit(120s)
   with_tool(() => {
     for seed in [2, 1, 3] { Random.below.answer_next(seed) }
-    expect play("--level easy --word CARROT", "CARROT") == 6
+    expect play("CARROT") == 6
     expect run_command("-l easy -s 3 -w CARROT -o again.svg -k again-key.svg") == CommandResult {}
     expect read_file("maze.svg") == read_file("again.svg")
     expect read_file("key.svg") == read_file("again-key.svg")
@@ -268,7 +279,7 @@ test "with no seed and no --decoys, one is picked that has a decoy for each lett
 test "a given seed with too few decoys makes its pages, and says how many there are"
     with scenarios {
   with_tool(() => {
-    expect play("--level easy --seed 2 --word CARROT", "CARROT") == 0
+    expect play("CARROT", seed: 2) == 0
     expect read_file("maze.svg") == run_command("-l easy -s 2 -w CARROT -d 0").stdout
   })
 }
@@ -284,9 +295,8 @@ test "--decoys is a wrong command line without a word, or unless it's from 0 to 
       "--word CARROT --decoys 2.5 --out maze.svg",
       "--word CARROT --decoys",
     ] {
-      result = run_command("--level easy --seed 1 {arguments}")
+      result = run_touching_no_file("--level easy --seed 1 {arguments}")
       expect result.exit_code == 2 and result.stdout == "" and result.stderr.contains("--decoys")
-      expect read_file("maze.svg") is none
     }
   })
 }
@@ -303,18 +313,16 @@ test "a run that fails says only why, and nothing of its decoys" with scenarios 
 // One of the two shortest ways that cut a corner misses P and E, and the other misses A.
 test "a word fits if each way that ties misses a sign, though no sign is off them all"
     with scenarios {
-  with_tool(() => {
-    expect play("--level easy --seed 959456 --word PEA", "PEA") == 0
-  })
+  with_tool(() => { expect play("PEA", seed: 959456) == 0 })
 }
 
 test "a word fits if sliding a sign along its lane keeps the page from spelling it" with scenarios {
-  with_tool(() => { _ = play("--level easy --seed 88 --word PEA", "PEA") })
+  with_tool(() => { _ = play("PEA", seed: 88) })
 }
 
 test "a refusal only suggests a shorter word if there is one" with scenarios {
   with_tool(() => {
-    expect run_command("--level easy --seed 21 --word EGG") == CommandResult {
+    expect run_touching_no_file("--level easy --seed 21 --word EGG") == CommandResult {
       exit_code: 3,
       stderr: "tractor-maze: --word doesn't fit this maze, so try another seed\n",
     }
