@@ -56,6 +56,8 @@ fn play(word: Str, level: Level = :easy, seed: u64? = none, decoys: Int? = none)
   count
 }
 
+// --- The two pages ---
+
 test "a maze is printed, or saved with --out" with scenarios {
   with_tool(() => {
     printed = run_command("--level easy --seed 3")
@@ -64,13 +66,6 @@ test "a maze is printed, or saved with --out" with scenarios {
     expect printed.stdout.contains("No sharp corners, no reversing.")
     expect run_command("-l easy -s 3 -o maze.svg") == CommandResult {}
     expect read_file("maze.svg") == printed.stdout
-  })
-}
-
-test "the seed that's printed on a random maze makes it again" with scenarios {
-  with_tool(() => {
-    first = run_command("--level easy").stdout
-    expect run_command("--level easy --seed {seed_at_foot(first)}").stdout == first
   })
 }
 
@@ -101,43 +96,7 @@ test "a maze's page tells a stuck child what to do, once, and its key doesn't" w
   })
 }
 
-test "a file that's named for both pages holds just the maze, with its advice" with scenarios {
-  with_tool(() => {
-    result = run_command("--level easy --seed 3 --out both.svg --key both.svg")
-    expect result.exit_code == 2 and result.stdout == "" and result.stderr.contains("--key")
-    page = saved("both.svg")
-    expect page.count(advice) == 1 and not page.contains("id=\"key")
-  })
-}
-
-test "the key never replaces the maze" with scenarios {
-  with_tool(() => {
-    expect run_command("-l easy -s 3 --out a.svg --key ./a.svg") == CommandResult {
-      exit_code: 2,
-      stderr: "tractor-maze: --key is the maze's own file, so only the maze was saved\n",
-    }
-
-    expect read_file("a.svg") == run_command("-l easy -s 3").stdout
-  })
-}
-
-test "a wrong command line exits with 2, and prints no picture" with scenarios {
-  with_tool(() => {
-    for arguments in ["--level tiny", "--seed -1", "--seed 18446744073709551616", "extra"] {
-      result = run_command(arguments)
-      expect result.exit_code == 2 and result.stdout == "" and result.stderr != ""
-    }
-  })
-}
-
-test "a file that can't be saved exits with 1" with scenarios {
-  with_tool(() => {
-    expect run_command("--level easy --seed 3 --out missing/maze.svg") == CommandResult {
-      exit_code: 1,
-      stderr: "tractor-maze: \"missing/maze.svg\": no such file or folder\n",
-    }
-  })
-}
+// --- A secret word ---
 
 test "--word saves pages that keep the rules of the game" with scenarios {
   set_time_limit(120s)
@@ -146,6 +105,16 @@ test "--word saves pages that keep the rules of the game" with scenarios {
     expect play("egg", seed: 2) == 0
     expect play("Strawberry", level: :medium, seed: 2) == 10
     _ = play("BLACKTHORN")
+  })
+}
+
+test "a level, seed and word give the same pages, in either case" with scenarios {
+  with_tool(() => {
+    expect run_command("-l easy -s 1 --word CARROT -o maze.svg -k key.svg")
+      == CommandResult { stderr: few_decoys(5) }
+    again = run_command("-l easy -s 1 -w carRot -k again.svg").stdout
+    expect again.contains("What's the secret word?")
+    expect read_file("maze.svg") == again and read_file("key.svg") == read_file("again.svg")
   })
 }
 
@@ -160,49 +129,17 @@ test "where the most even signs would spell the word down or across the page, th
   })
 }
 
-test "a level, seed and word give the same pages, in either case" with scenarios {
-  with_tool(() => {
-    expect run_command("-l easy -s 1 --word CARROT -o maze.svg -k key.svg")
-      == CommandResult { stderr: few_decoys(5) }
-    again = run_command("-l easy -s 1 -w carRot -k again.svg").stdout
-    expect again.contains("What's the secret word?")
-    expect read_file("maze.svg") == again and read_file("key.svg") == read_file("again.svg")
-  })
+// One of the two shortest ways that cut a corner misses P and E, and the other misses A.
+test "a word fits if each way that ties misses a sign, though no sign is off them all"
+    with scenarios {
+  with_tool(() => { expect play("PEA", seed: 959456) == 0 })
 }
 
-test "with a word and no seed, the seed at the foot is one that fits" with scenarios {
-  set_time_limit(120s)
-  with_tool(() => {
-    Random.below.answer_next(215)
-    first = run_command("--level easy --word BLACKTHORN")
-    seed = seed_at_foot(first.stdout)
-    expect first.exit_code == 0 and Random.below.calls[0].result == 215
-    expect seed != "215"
-    expect run_command("--level easy --word BLACKTHORN --seed {seed}") == first
-  })
+test "a word fits if sliding a sign along its lane keeps the page from spelling it" with scenarios {
+  with_tool(() => { _ = play("PEA", seed: 88) })
 }
 
-test "a word that doesn't fit the given seed exits with 3, and touches no file" with scenarios {
-  files = each(new_and_old_files)
-  with_tool(() => {
-    expect run_touching_no_file("--level easy --seed 215 --word BLACKTHORN {files}")
-      == CommandResult {
-        exit_code: 3,
-        stderr: "tractor-maze: --word doesn't fit this maze, so try another seed or a shorter word\n",
-      }
-  })
-}
-
-test "a word that isn't 3 to 10 letters from A to Z is a wrong command line" with scenarios {
-  with_tool(() => {
-    for word in ["OX", "CAULIFLOWER --out maze.svg", "CAFÉ --out maze.svg"] {
-      expect run_touching_no_file("--level easy --seed 1 --word {word}") == CommandResult {
-        exit_code: 2,
-        stderr: "tractor-maze: --word must be 3 to 10 letters from A to Z (see --help)\n",
-      }
-    }
-  })
-}
+// --- Decoys ---
 
 test "--decoys saves pages with that many, even if it's more than the word has letters"
     with scenarios {
@@ -224,6 +161,79 @@ test "the number of decoys moves no letter of the word, and always gives the sam
       page = run_command("-l easy -s 3 -w CARROT -d {count}").stdout
       expect signs_showing(page, "CARROT") == usual
       expect run_command("-l easy -s 3 -w carrot -d {count}").stdout == page
+    }
+  })
+}
+
+test "a given seed with too few decoys makes its pages, and says how many there are"
+    with scenarios {
+  with_tool(() => {
+    expect play("CARROT", seed: 2) == 0
+    expect read_file("maze.svg") == run_command("-l easy -s 2 -w CARROT -d 0").stdout
+  })
+}
+
+// --- Picking a seed ---
+
+test "the seed that's printed on a random maze makes it again" with scenarios {
+  with_tool(() => {
+    first = run_command("--level easy").stdout
+    expect run_command("--level easy --seed {seed_at_foot(first)}").stdout == first
+  })
+}
+
+test "with a word and no seed, the seed at the foot is one that fits" with scenarios {
+  set_time_limit(120s)
+  with_tool(() => {
+    Random.below.answer_next(215)
+    first = run_command("--level easy --word BLACKTHORN")
+    seed = seed_at_foot(first.stdout)
+    expect first.exit_code == 0 and Random.below.calls[0].result == 215
+    expect seed != "215"
+    expect run_command("--level easy --word BLACKTHORN --seed {seed}") == first
+  })
+}
+
+// Seed 215 has no room for the word, and seed 1 none for the sixth decoy.
+test "with no seed, one is picked that fits both the word and its decoys" with scenarios {
+  set_time_limit(120s)
+  with_tool(() => {
+    for seed in [215, 1, 3] { Random.below.answer_next(seed) }
+    _ = play("BLACKTHORN", decoys: 6)
+    expect read_file("maze.svg") == run_command("-l easy -s 3 -w BLACKTHORN -d 6").stdout
+  })
+}
+
+// Seed 2 has room for no decoy, and seed 1 for five.
+test "with no seed and no --decoys, one is picked that has a decoy for each letter" with scenarios {
+  set_time_limit(120s)
+  with_tool(() => {
+    for seed in [2, 1, 3] { Random.below.answer_next(seed) }
+    expect play("CARROT") == 6
+    expect run_command("-l easy -s 3 -w CARROT -o again.svg -k again-key.svg") == CommandResult {}
+    expect read_file("maze.svg") == read_file("again.svg")
+    expect read_file("key.svg") == read_file("again-key.svg")
+  })
+}
+
+// --- A seed that's refused, with exit code 3 ---
+
+test "a word that doesn't fit the given seed exits with 3, and touches no file" with scenarios {
+  files = each(new_and_old_files)
+  with_tool(() => {
+    expect run_touching_no_file("--level easy --seed 215 --word BLACKTHORN {files}")
+      == CommandResult {
+        exit_code: 3,
+        stderr: "tractor-maze: --word doesn't fit this maze, so try another seed or a shorter word\n",
+      }
+  })
+}
+
+test "a refusal only suggests a shorter word if there is one" with scenarios {
+  with_tool(() => {
+    expect run_touching_no_file("--level easy --seed 21 --word EGG") == CommandResult {
+      exit_code: 3,
+      stderr: "tractor-maze: --word doesn't fit this maze, so try another seed\n",
     }
   })
 }
@@ -254,33 +264,25 @@ test "if the word doesn't fit, it gets the blame, whatever the decoys" with scen
   })
 }
 
-// Seed 215 has no room for the word, and seed 1 none for the sixth decoy.
-test "with no seed, one is picked that fits both the word and its decoys" with scenarios {
-  set_time_limit(120s)
+// --- A wrong command line, with exit code 2 ---
+
+test "a wrong command line exits with 2, and prints no picture" with scenarios {
   with_tool(() => {
-    for seed in [215, 1, 3] { Random.below.answer_next(seed) }
-    _ = play("BLACKTHORN", decoys: 6)
-    expect read_file("maze.svg") == run_command("-l easy -s 3 -w BLACKTHORN -d 6").stdout
+    for arguments in ["--level tiny", "--seed -1", "--seed 18446744073709551616", "extra"] {
+      result = run_command(arguments)
+      expect result.exit_code == 2 and result.stdout == "" and result.stderr != ""
+    }
   })
 }
 
-// Seed 2 has room for no decoy, and seed 1 for five.
-test "with no seed and no --decoys, one is picked that has a decoy for each letter" with scenarios {
-  set_time_limit(120s)
+test "a word that isn't 3 to 10 letters from A to Z is a wrong command line" with scenarios {
   with_tool(() => {
-    for seed in [2, 1, 3] { Random.below.answer_next(seed) }
-    expect play("CARROT") == 6
-    expect run_command("-l easy -s 3 -w CARROT -o again.svg -k again-key.svg") == CommandResult {}
-    expect read_file("maze.svg") == read_file("again.svg")
-    expect read_file("key.svg") == read_file("again-key.svg")
-  })
-}
-
-test "a given seed with too few decoys makes its pages, and says how many there are"
-    with scenarios {
-  with_tool(() => {
-    expect play("CARROT", seed: 2) == 0
-    expect read_file("maze.svg") == run_command("-l easy -s 2 -w CARROT -d 0").stdout
+    for word in ["OX", "CAULIFLOWER --out maze.svg", "CAFÉ --out maze.svg"] {
+      expect run_touching_no_file("--level easy --seed 1 --word {word}") == CommandResult {
+        exit_code: 2,
+        stderr: "tractor-maze: --word must be 3 to 10 letters from A to Z (see --help)\n",
+      }
+    }
   })
 }
 
@@ -301,30 +303,42 @@ test "--decoys is a wrong command line without a word, or unless it's from 0 to 
   })
 }
 
+test "a file that's named for both pages holds just the maze, with its advice" with scenarios {
+  with_tool(() => {
+    result = run_command("--level easy --seed 3 --out both.svg --key both.svg")
+    expect result.exit_code == 2 and result.stdout == "" and result.stderr.contains("--key")
+    page = saved("both.svg")
+    expect page.count(advice) == 1 and not page.contains("id=\"key")
+  })
+}
+
+test "the key never replaces the maze" with scenarios {
+  with_tool(() => {
+    expect run_command("-l easy -s 3 --out a.svg --key ./a.svg") == CommandResult {
+      exit_code: 2,
+      stderr: "tractor-maze: --key is the maze's own file, so only the maze was saved\n",
+    }
+
+    expect read_file("a.svg") == run_command("-l easy -s 3").stdout
+  })
+}
+
+// --- A page that can't be saved, with exit code 1 ---
+
+test "a file that can't be saved exits with 1" with scenarios {
+  with_tool(() => {
+    expect run_command("--level easy --seed 3 --out missing/maze.svg") == CommandResult {
+      exit_code: 1,
+      stderr: "tractor-maze: \"missing/maze.svg\": no such file or folder\n",
+    }
+  })
+}
+
 test "a run that fails says only why, and nothing of its decoys" with scenarios {
   with_tool(() => {
     expect run_command("-l easy -s 2 -w CARROT -o maze.svg -k missing/key.svg") == CommandResult {
       exit_code: 1,
       stderr: "tractor-maze: \"missing/key.svg\": no such file or folder\n",
-    }
-  })
-}
-
-// One of the two shortest ways that cut a corner misses P and E, and the other misses A.
-test "a word fits if each way that ties misses a sign, though no sign is off them all"
-    with scenarios {
-  with_tool(() => { expect play("PEA", seed: 959456) == 0 })
-}
-
-test "a word fits if sliding a sign along its lane keeps the page from spelling it" with scenarios {
-  with_tool(() => { _ = play("PEA", seed: 88) })
-}
-
-test "a refusal only suggests a shorter word if there is one" with scenarios {
-  with_tool(() => {
-    expect run_touching_no_file("--level easy --seed 21 --word EGG") == CommandResult {
-      exit_code: 3,
-      stderr: "tractor-maze: --word doesn't fit this maze, so try another seed\n",
     }
   })
 }
