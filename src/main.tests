@@ -80,6 +80,16 @@ test "--key saves the same maze with its route, which the maze's own page doesn'
   })
 }
 
+test "the largest seed saves both pages" with scenarios {
+  with_tool(() => {
+    expect run_command("--level easy --seed 18446744073709551615 --out maze.svg --key key.svg")
+      == CommandResult {}
+    for name in ["maze.svg", "key.svg"] {
+      expect seed_at_foot(saved(name)) == "18446744073709551615"
+    }
+  })
+}
+
 test "a maze's page tells a stuck child what to do, once, and its key doesn't" with scenarios {
   set_time_limit(120s)
   arguments = each(
@@ -136,7 +146,12 @@ test "a word fits if each way that ties misses a sign, though no sign is off the
 }
 
 test "a word fits if sliding a sign along its lane keeps the page from spelling it" with scenarios {
-  with_tool(() => { _ = play("PEA", seed: 88) })
+  with_tool(() => { expect play("PEA", seed: 88) == 0 })
+}
+
+// Wherever EGG fits on this seed, the page would spell it.
+test "a word whose letters are all alike may be spelled by the page" with scenarios {
+  with_tool(() => { expect play("aaa", seed: 21) == 0 })
 }
 
 // --- Decoys ---
@@ -230,8 +245,9 @@ test "a word that doesn't fit the given seed exits with 3, and touches no file" 
 }
 
 test "a refusal only suggests a shorter word if there is one" with scenarios {
+  more = each("", "--decoys 2 --out maze.svg --key key.svg")
   with_tool(() => {
-    expect run_touching_no_file("--level easy --seed 21 --word EGG") == CommandResult {
+    expect run_touching_no_file("--level easy --seed 21 --word EGG {more}") == CommandResult {
       exit_code: 3,
       stderr: "tractor-maze: --word doesn't fit this maze, so try another seed\n",
     }
@@ -272,6 +288,15 @@ test "a wrong command line exits with 2, and prints no picture" with scenarios {
       result = run_command(arguments)
       expect result.exit_code == 2 and result.stdout == "" and result.stderr != ""
     }
+  })
+}
+
+test "a wrong seed or level is named, and nothing is saved" with scenarios {
+  (arguments, option) =
+    each(("--level easy --seed 18446744073709551616", "--seed"), ("--level tiny", "--level"))
+  with_tool(() => {
+    result = run_touching_no_file("{arguments} --out maze.svg")
+    expect result.exit_code == 2 and result.stdout == "" and result.stderr.contains(option)
   })
 }
 
@@ -331,6 +356,18 @@ test "a file that can't be saved exits with 1" with scenarios {
       exit_code: 1,
       stderr: "tractor-maze: \"missing/maze.svg\": no such file or folder\n",
     }
+  })
+}
+
+test "the maze is still saved if its key can't be" with scenarios {
+  with_tool(() => {
+    expect run_command("--level easy --seed 3 --out maze.svg --key missing/key.svg")
+      == CommandResult {
+        exit_code: 1,
+        stderr: "tractor-maze: \"missing/key.svg\": no such file or folder\n",
+      }
+
+    expect saved("maze.svg") == run_command("--level easy --seed 3").stdout
   })
 }
 
