@@ -1,11 +1,11 @@
 // Chooses the sites of a secret word's signs. It only proposes: hunt.judge has the last word.
-import graph
 import random { Rng }
 import ./grid { Pose }
 import ./hunt { Hunt }
 import ./maze { Field, Maze }
 import ./meadow { sign_radius_in }
 import ./puzzle { Puzzle }
+import ./reach { homeward_poses, is_on_the_way, off_every_route }
 import ./reading { Sweep, gives_away, is_small_move, marks_of, position }
 import ./room
 import ./shortcuts { all_shortcuts, is_off }
@@ -124,26 +124,6 @@ fn scramble(edit signs: [Sign], word: Word, edit rng: Rng) {
   }
 }
 
-fn off_every_route(maze: Maze, sites: [Site]) -> List<Site> {
-  reached = graph.reachable([maze.start], pose => maze.moves(pose))
-  homeward = homeward_poses(maze)
-  sites.filter(site => not is_on_the_way(site, reached, homeward))
-}
-
-// Every pose that leads to the shop. They're found by driving away from it, and turning each round.
-fn homeward_poses(maze: Maze) -> Set<Pose> {
-  Set.of(
-    graph.reachable([maze.finish.reversed()], pose => maze.moves(pose)).map(pose => pose.reversed())
-  )
-}
-
-// Whether a tractor can drive over the site from one of these poses, and go on to the shop.
-fn is_on_the_way(site: Site, from: Set<Pose>, homeward: Set<Pose>) -> Bool {
-  [one_end, other_end] = site.exits()
-  (from.has(one_end.reversed()) and homeward.has(other_end))
-    or (from.has(other_end.reversed()) and homeward.has(one_end))
-}
-
 // A site that every route drives over.
 data Stop {
   site: Site,
@@ -158,10 +138,7 @@ fn find_stops(puzzle: Puzzle, sites: [Site], shortcuts: [List<Pose>]) -> List<St
   for site in sites {
     step = List.filled_by(key.size - 1, at => site.is_between(key[at], key[at + 1])).find(true)
       else continue
-    poses_before = graph.reachable([maze.start], from => {
-      maze.moves(from).filter(to => not site.is_between(from, to))
-    })
-
+    poses_before = reach.poses_before(maze, site)
     if poses_before.has(maze.finish) { continue }
     stops.push(Stop {
       site,
