@@ -1,8 +1,9 @@
 // The command line. This is the only module that uses a port.
 import cli
 import io
+import ./decoys { DecoyCount, Quota }
 import ./hunt { Hunt }
-import ./placing { DecoyCount, Misfit, has_decoys }
+import ./placing { Misfit, has_decoys }
 import ./puzzle { Puzzle }
 import ./search { Level }
 import ./sheet
@@ -32,15 +33,19 @@ const random_seeds = 1_000_000
 
 type KeyWouldReplaceMaze {}
 
-// Without --decoys, only a given seed may make do with fewer than the word has letters.
-fn decoys_needed(options: Options, word: Word) -> DecoyCount? {
-  options.decoys else if options.seed is none { DecoyCount(word.letters.size) } else { none }
+// Without --decoys there's one for each letter, and only a given seed may make do with fewer.
+fn decoy_quota(options: Options, word: Word) -> Quota {
+  if options.decoys is some(asked) { return :exactly(asked) }
+  one_each = DecoyCount(word.letters.size)
+  if options.seed is none { :exactly(one_each) } else { :up_to(one_each) }
 }
 
 // Returns a seed, its puzzle and any word's signs. If the seed is left to us, we try until one
 // fits.
 fn make_puzzle(options: Options) -> (u64, Puzzle, Hunt?) {
-  claim if succeeds and options.word is some(word) and options.seed is none {
+  claim if succeeds
+      and options.word is some(word)
+      and (options.seed is none or options.decoys is not none) {
     result.2 is some(hunt) and has_decoys(hunt, word, options.decoys else word.letters.size)
   }
 
@@ -48,7 +53,7 @@ fn make_puzzle(options: Options) -> (u64, Puzzle, Hunt?) {
     seed = options.seed else u64(Random.below(random_seeds))
     puzzle = search.find_puzzle(options.level, seed)
     word = options.word else return (seed, puzzle, none)
-    hunt = placing.hide(puzzle, word, seed, decoys_needed(options, word)) catch misfit {
+    hunt = placing.hide(puzzle, word, seed, decoy_quota(options, word)) catch misfit {
       if options.seed is none { continue }
       fail misfit
     }
@@ -62,11 +67,10 @@ fn pages_share_a_file(options: Options) -> Bool {
   io.is_same_file(options.out?.path() else "/dev/stdout", key.path())
 }
 
-fn warn_of_few_decoys(hidden: Hunt) {
-  letters = hidden.word.letters.size
-  decoys = hidden.signs.size - letters
-  if decoys >= letters { return }
-  count = decoys.with_noun("decoy")
+fn warn_of_few_decoys(hidden: Hunt, quota: Quota) {
+  placed = hidden.signs.size - hidden.word.letters.size
+  if placed >= quota.count() { return }
+  count = placed.with_noun("decoy")
   io.print_error(
     "tractor-maze: this maze has {count}, so leave out --seed to get one for each letter"
   )
@@ -87,7 +91,9 @@ fn run(options: Options) {
     io.save_or_print(key.path(), add => add(sheet.key_sheet(puzzle, caption, hunt)))
   }
 
-  if hunt is some(hidden) and options.decoys is none { warn_of_few_decoys(hidden) }
+  if hunt is some(hidden) {
+    warn_of_few_decoys(hidden, decoy_quota(options, hidden.word))
+  }
 }
 
 fn main() -> u8 {

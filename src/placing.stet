@@ -1,5 +1,6 @@
 // Chooses the sites of a secret word's signs. It only proposes: hunt.judge has the last word.
 import random { Rng }
+import ./decoys { Quota, choose_decoys }
 import ./grid { Pose }
 import ./hunt { Hunt }
 import ./maze { Field, Maze }
@@ -12,15 +13,12 @@ import ./shortcuts { all_shortcuts, is_off }
 import ./signs { Sign, Site, every_lane }
 import ./word { Word }
 
-pub type DecoyCount = Int where 0 <= it <= 10
-
 // What a maze has no room for.
 pub type Misfit = word | decoys
 
-// Places the word's signs and its decoys. With no `decoy_count`, there's a decoy for each letter
-// while there's room.
-pub fn hide(puzzle: Puzzle, word: Word, seed: u64, decoy_count: DecoyCount? = none) -> Hunt {
-  claim if succeeds and decoy_count is some(count) { has_decoys(result, word, count) }
+// Places the word's signs and its decoys.
+pub fn hide(puzzle: Puzzle, word: Word, seed: u64, quota: Quota) -> Hunt {
+  claim if succeeds and quota is :exactly(count) { has_decoys(result, word, count) }
 
   // The number of decoys never moves a letter, since `word_signs` isn't told it.
   claim if succeeds {
@@ -30,7 +28,7 @@ pub fn hide(puzzle: Puzzle, word: Word, seed: u64, decoy_count: DecoyCount? = no
   }
 
   sites = sites_with_room(puzzle.maze, sign_radius_in(puzzle.maze.field))
-  hide_among(puzzle, word, sites, seed, decoy_count)
+  hide_among(puzzle, word, sites, seed, quota)
 }
 
 // Besides a sign for each letter of the word, there are just this many, which show other letters.
@@ -54,21 +52,15 @@ fn sites_with_room(maze: Maze, sign_radius: F64) -> List<Site> {
   room.sites(maze, spare + lanes.filter(site => not spare.has(site)), sign_radius)
 }
 
-fn hide_among(
-  puzzle: Puzzle,
-  word: Word,
-  sites: [Site],
-  seed: u64,
-  decoy_count: DecoyCount? = none,
-) -> Hunt {
-  claim if succeeds and decoy_count is some(count) { has_decoys(result, word, count) }
+fn hide_among(puzzle: Puzzle, word: Word, sites: [Site], seed: u64, quota: Quota) -> Hunt {
+  claim if succeeds and quota is :exactly(count) { has_decoys(result, word, count) }
   claim if succeeds {
     word_signs(puzzle, word, sites) is some(own) and shows_word_on(result, word, own)
   }
 
   spelling = word_signs(puzzle, word, sites) else fail Misfit.word
   var rng = random.new(seed)
-  extras = decoys(puzzle.maze, word, sites, edit rng, decoy_count)
+  extras = choose_decoys(puzzle.maze, word, sites, quota, edit rng) else fail Misfit.decoys
   prove spelling.count(sign => not word.letters.has(sign.letter)) == 0
   var signs = spelling + extras
   scramble(edit signs, word, edit rng)
@@ -89,28 +81,6 @@ fn word_signs(puzzle: Puzzle, word: Word, sites: [Site]) -> List<Sign>? {
 
 fn spell(word: Word, sites: [Site]) -> List<Sign> {
   List.filled_by(word.letters.size, at => Sign { site: sites[at], letter: word.letters[at] })
-}
-
-// Letters are about as common here as in English, since a page of Qs and Zs would fool nobody.
-const letter_bag =
-  "AAAAAAAABBCCCDDDDEEEEEEEEEEFFGGGHHHIIIIIIJKLLLLMMMNNNNNNOOOOOOPPPQRRRRRRSSSSSSTTTTTTUUUVWWXYYZ"
-
-// It isn't enough to keep off the key: a decoy on a longer route would spoil that route's word.
-fn decoys(
-  maze: Maze,
-  word: Word,
-  sites: [Site],
-  edit rng: Rng,
-  wanted: DecoyCount? = none,
-) -> List<Sign> {
-  claim if succeeds and wanted is some(asked) { result.size == asked }
-  claim if succeeds { result.all(sign => not word.letters.has(sign.letter)) }
-
-  spare = off_every_route(maze, sites)
-  count: Size = wanted else min(word.letters.size, spare.size)
-  if count > spare.size { fail Misfit.decoys }
-  letters = letter_bag.char_list().filter(letter => not word.letters.has(letter))
-  rng.sample(spare, count).map(site => Sign { site, letter: letters[rng.below(letters.size)] })
 }
 
 // The signs are drawn in this order, which anyone can see by copying the page's text.

@@ -5,7 +5,10 @@ import ./signs { collect }
 // Hides a word on the balloon's lanes that are marked with a #, and returns what the key collects.
 fn hide_on(text: Str, marks: Str) -> List<Sign>? {
   sites = signs_along(round_the_balloon, marks).map(sign => sign.site)
-  placed = hide_among(balloon_puzzle, secret(text), sites, seed: 0) catch :word { return none }
+  placed = hide_among(balloon_puzzle, secret(text), sites, seed: 0, quota: :up_to(3)) catch :word {
+    return none
+  }
+
   collect(placed.signs, placed.puzzle.key)
 }
 
@@ -83,52 +86,14 @@ test "a word fits whenever the judge would accept it, and is as even as the judg
 
 test "easy seed 215 has seven lanes that every route meets in the same order" {
   cramped = find_puzzle(:easy, 215)
-  _ = hide_among(cramped, secret("cabbage"), every_lane(cramped.maze), 215)
-  expect hide_among(cramped, secret("broccoli"), every_lane(cramped.maze), 215) fails Misfit.word
-}
-
-test "there's a decoy for each letter while there's room, and none shows a letter of the word" (
-  seed: u64,
-) {
-  maze = maze_along("E E")
-  word = secret("etaoin")
-  room = each(0, 1, 5, 6, 7)
-
-  // No route takes these lanes, since they aren't in the maze.
-  spare = signs_along("NE E E E E E SE", "#".repeat(room)).map(sign => sign.site)
-  var rng = random.new(seed)
-  found = decoys(maze, word, every_lane(maze) + spare, edit rng)
-  expect Set.of(found.map(sign => sign.site)).size == found.size and found.size == min(room, 6)
-  expect found.all(sign => spare.has(sign.site))
-  expect found.all(sign => sign.letter is 'A'..='Z' and not word.letters.has(sign.letter))
-}
-
-test "there are just as many decoys as are asked for, or else they don't fit" (seed: u64) {
-  maze = maze_along("E E")
-  word = secret("tea")
-  (room, wanted) = (each(0, 1, 4, 9, 10, 11), each(0, 1, 4, 10))
-  spare = signs_along("NE E E E E E E E E E E", "#".repeat(room)).map(sign => sign.site)
-  var rng = random.new(seed)
-  if wanted > room {
-    expect decoys(maze, word, every_lane(maze) + spare, edit rng, wanted) fails Misfit.decoys
-    return
-  }
-
-  found = decoys(maze, word, every_lane(maze) + spare, edit rng, wanted)
-  expect Set.of(found.map(sign => sign.site)).size == found.size and found.size == wanted
-  expect found.all(sign => spare.has(sign.site))
-  expect found.all(sign => sign.letter is 'A'..='Z' and not word.letters.has(sign.letter))
-}
-
-test "a decoy stands on a wrong turning, but not on a longer way to the shop" {
-  var maze = maze_along("E E E E")
-  maze.lay_track(maze.start, headings("NE E E SE E"))
-  maze.lay_track(maze.start, headings("E SE E"))
-  var rng = random.new(0)
-  found = decoys(maze, secret("strawberry"), every_lane(maze), edit rng)
-  expect Set.of(found.map(sign => sign.site))
-    == Set.of(signs_along("E SE E", ".##").map(sign => sign.site))
-  expect decoys(maze, secret("strawberry"), every_lane(maze), edit rng, 3) fails Misfit.decoys
+  _ = hide_among(cramped, secret("cabbage"), every_lane(cramped.maze), 215, :up_to(7))
+  expect hide_among(
+    cramped,
+    secret("broccoli"),
+    every_lane(cramped.maze),
+    215,
+    :up_to(8),
+  ) fails Misfit.word
 }
 
 test "where a fork has room on just one branch, it goes to the wrong turning" {
@@ -142,6 +107,7 @@ test "where a fork has room on just one branch, it goes to the wrong turning" {
 
 test "the order of the signs doesn't spell the word, unless every order does" (seed: u64) {
   text = each("EGG", "HEN", "ZZZ")
-  placed = hide_among(balloon_puzzle, secret(text), every_lane(balloon_puzzle.maze), seed)
+  placed =
+    hide_among(balloon_puzzle, secret(text), every_lane(balloon_puzzle.maze), seed, :up_to(3))
   expect (placed.signs.map(sign => sign.letter) == text.char_list()) == (text == "ZZZ")
 }

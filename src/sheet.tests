@@ -280,7 +280,7 @@ test "whatever the seed, the lanes, the tractor and the shop are on the meadow, 
 test "at every level, a word keeps the rules, and only shrinks the maze, by less than a tenth" {
   set_time_limit(300s)
   puzzle = find_puzzle(each(Level.all), 3)
-  hidden = placing.hide(puzzle, secret("quince"), 3)
+  hidden = placing.hide(puzzle, secret("quince"), 3, :up_to(6))
   (maze_page, key_page) = (maze_sheet(puzzle, "", hidden), key_sheet(puzzle, "", hidden))
   expect_word_game(maze_page, key_page, "QUINCE")
 
