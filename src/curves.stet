@@ -83,7 +83,14 @@ pub fn Curve.shifted(self, distance: F64) -> Curve {
   }
 }
 
-pub fn coordinates(point: Point) -> Text { "{point.x.to_fixed(1)} {point.y.to_fixed(1)}" }
+fn written(coordinate: F64) -> Text { coordinate.to_fixed(1) }
+
+pub fn coordinates(point: Point) -> Text { "{written(point.x)} {written(point.y)}" }
+
+// The number that `coordinates` puts in the file. `round_to` can differ from it near a tie.
+pub fn as_written(coordinate: F64) -> F64 {
+  written(coordinate).to_float() else panic("a number can be read back")
+}
 
 // The data for an SVG path. No lane turns as much as a half circle, so the large-arc flag is 0.
 pub fn Curve.path(self) -> Text {

@@ -33,3 +33,8 @@ test "paths are lines and arcs" {
   expect drive(from, :south_east).path() == "M 86.6 300.0 A 150.0 150.0 0 0 1 216.5 375.0"
   expect drive(from, :north_west).path() == "M 86.6 300.0 A 50.0 50.0 0 0 0 129.9 225.0"
 }
+
+test "a coordinate is rounded as it's written, even near a tie" {
+  expect coordinates(vec2(0.15, 0.25)) == "0.1 0.3"
+  expect as_written(0.15) == 0.1 and as_written(0.25) == 0.3
+}

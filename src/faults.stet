@@ -3,7 +3,7 @@
 import ./chains { Choices }
 import ./grid { Pose }
 import ./maze { Field }
-import ./reading { Mark, Sweep, gives_away, is_small_move, marks_of, position }
+import ./reading { Mark, Sweep, can_be_read_before, gives_away, marks_of, position }
 import ./shortcuts { is_off }
 import ./signs { Sign, Site }
 import ./word { Word }
@@ -46,4 +46,22 @@ pub fn Fault.ways_to_mend(self, choices: Choices) -> List<Choices> {
   }
 
   parts
+}
+
+// Whether a mark can move to this position, and leave whatever the marks spell still readable, even
+// if all the others make small moves too. It mustn't go 5 mm beyond a mark that it could lead, or
+// come back before all the marks that one of its own leaders could lead.
+//
+// Take PEA at 10, 20 and 30 mm. The P can go anywhere short of 25, the E from 20 to short of 35,
+// and the A from 30 on. Wherever they stand within those limits, they can still be read as PEA.
+fn is_small_move(marks: [Mark], moved: Mark, to: Int) -> Bool {
+  marks.all(led => not can_lead(moved, led) or can_be_read_before(to, led.position))
+    and marks.all(leader => {
+      not can_lead(leader, moved) or marks.any(led => can_lead(leader, led) and led.position <= to)
+    })
+}
+
+// The order of two marks with the same letter makes no difference.
+fn can_lead(mark: Mark, other: Mark) -> Bool {
+  mark.letter != other.letter and can_be_read_before(mark.position, other.position)
 }

@@ -1,4 +1,5 @@
 // What's seen by a child who doesn't drive, but reads the signs down the page or across it.
+import ./curves { as_written }
 import ./maze { Field }
 import ./meadow { sign_center }
 import ./signs { Sign, Site }
@@ -6,12 +7,12 @@ import ./word { Word }
 
 pub type Sweep = down | across
 
-// How far down or across the page a sign's center is drawn, in hundredths of a millimeter. It's
-// rounded as the page's own numbers are, so that the two agree about a gap of just 5 mm.
+// How far down or across the page a sign's center is drawn, in hundredths of a millimeter. It goes
+// by the number in the page's file, so that the two agree about a gap of just 5 mm.
 pub fn position(field: Field, site: Site, sweep: Sweep) -> Int {
   center = sign_center(field, site)
-  drawn = if sweep == :down { center.y } else { center.x }
-  drawn.to_fixed(1).replace(".", "").to_int() else panic("a sign is on the page")
+  tenths = as_written(if sweep == :down { center.y } else { center.x })
+  (10.0 * tenths).round().to_int() else panic("a sign is on the page")
 }
 
 // A sign, as it's met on one sweep.
@@ -21,10 +22,15 @@ pub fn marks_of(field: Field, signs: [Sign], sweep: Sweep) -> List<Mark> {
   signs.map(sign => Mark { letter: sign.letter, position: position(field, sign.site, sweep) })
 }
 
+// The claims have their own copy of the limit, so that a slip in `clear_gap` can't change them.
+const five_millimeters = 500
+
 // Two signs that are less than 5 mm apart may be read in either order.
 spec fn is_reading(marks: [Mark], order: [Mark]) -> Bool {
   is_permutation(order, marks) and every later in 0..order.size {
-    every earlier in 0..later { order[earlier].position - order[later].position < 500 }
+    every earlier in 0..later {
+      order[earlier].position - order[later].position < five_millimeters
+    }
   }
 }
 
@@ -35,11 +41,20 @@ pub spec fn keeps_secret(marks: [Mark], word: Word) -> Bool {
   }
 }
 
-fn can_be_read_before(position: Int, other: Int) -> Bool { position - other < 500 }
+// Two signs have to be this far apart, which is 5 mm, for their order to be clear.
+const clear_gap = 500
 
-// Signs with the same letter can stand in for each other, so it isn't enough to find two that are
-// out of order. Some line has to have a sign that the word's start needs 5 mm beyond it, and one
-// that the rest needs on it or before it.
+pub fn can_be_read_before(position: Int, other: Int) -> Bool { position - other < clear_gap }
+
+// Whether some reading spells the word. It isn't enough to find two signs that are out of order,
+// since those with the same letter stand in for each other: EVE backward still reads as EVE.
+//
+// So this cuts the word in two, and draws a line through a sign. In any reading, either the first
+// part's signs are all `early`, or one is 5 mm beyond the line and the second part's are all
+// `late`. If both groups are short of a letter, no reading spells the word.
+//
+// Take EVE, with its V at 10 mm and its Es at 20 and 30. Cut it into E and VE, and draw the line at
+// 10 mm. There's no early E, and no late V, so the word is safe.
 pub fn gives_away(marks: [Mark], word: Word) -> Bool {
   claim if not result { keeps_secret(marks, word) }
 
@@ -61,21 +76,6 @@ pub fn gives_away(marks: [Mark], word: Word) -> Bool {
   }
 
   true
-}
-
-// Whether a mark can move to this position, and leave whatever the marks spell still readable. Any
-// number of them can make such moves at once: none goes 5 mm beyond a mark that it could lead, and
-// none comes back beyond all the marks that one of its own leaders could lead.
-pub fn is_small_move(marks: [Mark], moved: Mark, to: Int) -> Bool {
-  marks.all(led => not moved.can_lead(led) or can_be_read_before(to, led.position))
-    and marks.all(leader => {
-      not leader.can_lead(moved) or marks.any(led => leader.can_lead(led) and led.position <= to)
-    })
-}
-
-// The order of two marks with the same letter makes no difference.
-fn Mark.can_lead(self, other: Mark) -> Bool {
-  @letter != other.letter and can_be_read_before(@position, other.position)
 }
 
 // One of these letters that there aren't enough marks for.
@@ -102,7 +102,7 @@ proof fn one_side_has_enough(
   require is_reading(marks, order), cut <= order.size
 
   claim has_enough(
-    marks.filter(mark => mark.position - line < 500),
+    marks.filter(mark => mark.position - line < five_millimeters),
     order.map(mark => mark.letter)[..cut],
     first,
   )
@@ -116,13 +116,14 @@ proof fn one_side_has_enough(
   prove order.map(mark => mark.letter)[..cut] == order[..cut].map(mark => mark.letter)
   prove order.map(mark => mark.letter)[cut..] == order[cut..].map(mark => mark.letter)
 
-  if order[..cut].all(mark => mark.position - line < 500) {
+  if order[..cut].all(mark => mark.position - line < five_millimeters) {
+    prove order[..cut].count(mark => mark.letter == first) == order[..cut].count(
+      mark => mark.position - line < five_millimeters and mark.letter == first
+    )
     prove order[..cut].count(mark => mark.letter == first)
-      == order[..cut].count(mark => mark.position - line < 500 and mark.letter == first)
+      <= order.count(mark => mark.position - line < five_millimeters and mark.letter == first)
     prove order[..cut].count(mark => mark.letter == first)
-      <= order.count(mark => mark.position - line < 500 and mark.letter == first)
-    prove order[..cut].count(mark => mark.letter == first)
-      <= marks.count(mark => mark.position - line < 500 and mark.letter == first)
+      <= marks.count(mark => mark.position - line < five_millimeters and mark.letter == first)
   } else {
     prove order[cut..].all(mark => mark.position > line)
     prove order[cut..].count(mark => mark.letter == second)

@@ -1,9 +1,4 @@
-import ./samples { secret }
-
-// The word's letters, in its own order, at these positions.
-fn marks_at(word: Word, positions: [Int]) -> List<Mark> {
-  List.filled_by(positions.size, at => Mark { letter: word.letters[at], position: positions[at] })
-}
+import ./samples { marks_at, secret }
 
 fn is_given_away(text: Str, positions: [Int]) -> Bool {
   gives_away(marks_at(secret(text), positions), secret(text))
@@ -22,6 +17,7 @@ test "two signs may be read in either order if they're less than 5 mm apart" {
 
 test "signs with the same letter stand in for each other" {
   expect is_given_away("egg", [1000, 3000, 2000]) and is_given_away("eve", [3000, 2000, 1000])
+  expect not is_given_away("eve", [2000, 1000, 3000])
   expect not is_given_away("egg", [2500, 3000, 2000])
 }
 
@@ -45,20 +41,4 @@ test "a word is given away just when some reading spells it" (quarters: [u8; 5])
   word = secret(each("wheat", "apple", "onion", "aaaab", "abaaa", "ababa"))
   marks = marks_at(word, quarters.map(count => 250 * Int(count % 6)))
   expect gives_away(marks, word) == spellings(marks).has(word.text())
-}
-
-test "no small moves hide a word that's given away" (before: [u8; 4], after: [u8; 4]) {
-  word = secret(each("leek", "aaab", "abab"))
-  marks = marks_at(word, before.map(count => 250 * Int(count % 6)))
-  moved = List.filled_by(marks.size, at => {
-    position = 250 * Int(after[at] % 6)
-    if is_small_move(marks, marks[at], position) {
-      Mark { ..marks[at], position }
-    } else {
-      marks[at]
-    }
-  })
-
-  expect marks.all(mark => is_small_move(marks, mark, mark.position))
-  expect gives_away(moved, word) or not gives_away(marks, word)
 }

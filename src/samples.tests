@@ -2,6 +2,7 @@
 import ./grid { Cell, Direction, Pose }
 import ./maze { Field, Maze }
 import ./puzzle { Puzzle }
+import ./reading { Mark }
 import ./signs { Sign, Site }
 import ./tiles { Lane }
 import ./word { Word }
@@ -52,6 +53,11 @@ pub fn signs_along(compass_points: Str, letters: Str) -> List<Sign> {
 }
 
 pub fn secret(text: Str) -> Word { Word.read(text) else panic("not a word") }
+
+// The word's letters, in its own order, at these positions.
+pub fn marks_at(word: Word, positions: [Int]) -> List<Mark> {
+  List.filled_by(positions.size, at => Mark { letter: word.letters[at], position: positions[at] })
+}
 
 // The turning for the shop faces the wrong way, so the tractor has to go round the balloon first.
 //
