@@ -1,7 +1,8 @@
 // The judge. Only a maze that passes it becomes a Puzzle, and only a Puzzle can be drawn.
 import ./grid { Pose, is_reverse }
 import ./maze { Maze, has_no_crowded_junction, has_no_dead_end, has_no_hairpin }
-import ./routes { has_no_unreachable_lane, has_shorter_careless_route, is_careless_route, is_route }
+import ./routes { has_no_unreachable_lane, is_route }
+import ./shortcuts { has_shorter_careless_route, is_careless_route, one_shortcut }
 
 pub type Rejection =
   | not_joined_up
@@ -38,7 +39,7 @@ pub fn judge(take maze: Maze) -> Puzzle {
   if not routes.needs_at_least(maze, key.size - 1) { panic("the solver missed a shorter route") }
 
   // Comparing lengths covers every shortcut that ties for the shortest.
-  shortcut = routes.shortcut(maze) else panic("the key shows that the lanes are connected")
+  shortcut = one_shortcut(maze) else panic("the key shows that the lanes are connected")
   if shortcut.size == key.size { fail Rejection.shortcut_is_legal }
 
   two_way_gate = find_two_way_gate(maze, key) else fail Rejection.needs_no_loop

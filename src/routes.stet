@@ -1,5 +1,5 @@
-// Routes through a maze. These are the plain versions, which judge what the search proposes.
-import ./grid { Cell, Pose, is_reverse }
+// Legal routes through a maze. These are the plain versions, which judge what the search proposes.
+import ./grid { Cell, Pose }
 import ./maze { Maze, can_drive }
 
 // A drive from the start that keeps the turning rule all the way.
@@ -27,38 +27,8 @@ pub fn is_legal(maze: Maze, route: [Pose]) -> Bool {
 // Routes are measured in lanes. An arc is shorter than a straight lane, but counts the same.
 pub fn shortest_route(maze: Maze) -> List<Pose>? { breadth_first(maze, pose => maze.moves(pose)) }
 
-// A step for a driver who ignores the turning rule, and will leave a gate on either side.
-pub spec fn can_cut(maze: Maze, from: Pose, to: Pose) -> Bool {
-  can_drive(maze, from, to)
-    or any back: Pose { is_reverse(from, back) and can_drive(maze, back, to) }
-}
-
-pub spec fn is_careless_route(maze: Maze, route: [Pose]) -> Bool {
-  route.size > 0
-    and route[0] == maze.start
-    and (route[route.size - 1] == maze.finish or is_reverse(route[route.size - 1], maze.finish))
-    and every at in 1..route.size { can_cut(maze, route[at - 1], route[at]) }
-}
-
-pub spec fn has_shorter_careless_route(maze: Maze, size: Int) -> Bool {
-  any shorter: [Pose] { is_careless_route(maze, shorter) and shorter.size < size }
-}
-
-pub fn careless_moves(maze: Maze, from: Pose) -> List<Pose> {
-  claim every to in result { can_cut(maze, from, to) }
-  claim every to: Pose {
-    if can_cut(maze, from, to) { result.has(to) }
-  }
-
-  maze.moves(from) + maze.moves(from.reversed())
-}
-
-// The shortest way for a driver who ignores the turning rule, and takes any lane at a junction.
-pub fn shortcut(maze: Maze) -> List<Pose>? {
-  breadth_first(maze, pose => careless_moves(maze, pose))
-}
-
-fn breadth_first(maze: Maze, moves: fn(Pose) -> List<Pose>) -> List<Pose>? {
+// One way from the start to the finish that takes the fewest of these moves.
+pub fn breadth_first(maze: Maze, moves: fn(Pose) -> List<Pose>) -> List<Pose>? {
   var came_from = Map<Pose, Pose>(), waiting = Deque<Pose>()
   came_from[maze.start] = maze.start
   waiting.push_back(maze.start)

@@ -1,15 +1,17 @@
 import ./samples { drive, headings, maze_along, over_the_bridge, pose, round_the_balloon }
+import ./shortcuts { one_shortcut }
 
 test "the shortest route goes round the balloon, and the shortcut turns sharply for the shop" {
   balloon = maze_along(round_the_balloon)
   expect shortest_route(balloon) == drive(balloon.start, round_the_balloon)
-  expect shortcut(balloon) == [balloon.start, pose(2, 2, :east), pose(4, 2, :east), balloon.finish]
+  expect one_shortcut(balloon)
+    == [balloon.start, pose(2, 2, :east), pose(4, 2, :east), balloon.finish]
 }
 
 test "not even the shortcut jumps off a bridge" {
   curl = maze_along(over_the_bridge)
   expect shortest_route(curl) == drive(curl.start, over_the_bridge)
-  expect shortcut(curl) == drive(curl.start, over_the_bridge)
+  expect one_shortcut(curl) == drive(curl.start, over_the_bridge)
 }
 
 test "either way round the balloon is legal" {
@@ -21,7 +23,7 @@ test "either way round the balloon is legal" {
 test "it's illegal to turn sharply, reverse, stop short, start late or change lanes at a bridge" {
   balloon = maze_along(round_the_balloon)
   route = drive(balloon.start, round_the_balloon)
-  expect not is_legal(balloon, shortcut(balloon) else panic("the lanes are connected"))
+  expect not is_legal(balloon, one_shortcut(balloon) else panic("the lanes are connected"))
   expect not is_legal(balloon, drive(balloon.start, "E E W SW"))
   expect not is_legal(balloon, route[..route.size - 1])
   expect not is_legal(balloon, route[1..])
@@ -36,7 +38,7 @@ test "with nowhere to turn around, there's a shortcut but no route" {
   maze.lay_track(pose(2, 2, :west), headings("SW"))
   maze.finish = pose(1, 3, :south_west)
   expect shortest_route(maze) is none
-  expect shortcut(maze) is not none
+  expect one_shortcut(maze) is not none
 }
 
 test "the balloon's stem is unavoidable both ways, but its rim can be driven either way" {

@@ -1,8 +1,38 @@
-// What's missed by a driver who ignores the turning rule, and takes a way of the fewest lanes.
+// The ways of a careless driver, who ignores the turning rule and takes any lane at a junction.
+//
+// There are two searches. puzzle.judge only needs a shortcut's length, so `one_shortcut` finds one
+// cheaply, and no claim relies on it. A word's signs have to be judged against every way that ties,
+// so `all_shortcuts` lists them, which costs more, and it's proved to give just those.
 import ./grid { Pose, is_reverse }
-import ./maze { Maze }
-import ./routes { can_cut, careless_moves, has_shorter_careless_route, is_careless_route }
+import ./maze { Maze, can_drive }
+import ./routes { breadth_first }
 import ./signs { Site, passes }
+
+// A step for a careless driver, who will leave a gate on either side.
+spec fn can_cut(maze: Maze, from: Pose, to: Pose) -> Bool {
+  can_drive(maze, from, to)
+    or any back: Pose { is_reverse(from, back) and can_drive(maze, back, to) }
+}
+
+pub spec fn is_careless_route(maze: Maze, route: [Pose]) -> Bool {
+  route.size > 0
+    and route[0] == maze.start
+    and (route[route.size - 1] == maze.finish or is_reverse(route[route.size - 1], maze.finish))
+    and every at in 1..route.size { can_cut(maze, route[at - 1], route[at]) }
+}
+
+pub spec fn has_shorter_careless_route(maze: Maze, size: Int) -> Bool {
+  any shorter: [Pose] { is_careless_route(maze, shorter) and shorter.size < size }
+}
+
+fn careless_moves(maze: Maze, from: Pose) -> List<Pose> {
+  claim every to in result { can_cut(maze, from, to) }
+  claim every to: Pose {
+    if can_cut(maze, from, to) { result.has(to) }
+  }
+
+  maze.moves(from) + maze.moves(from.reversed())
+}
 
 // Several ways may tie.
 pub spec fn is_shortcut(maze: Maze, way: [Pose]) -> Bool {
@@ -21,6 +51,10 @@ pub fn is_off(site: Site, way: [Pose]) -> Bool {
   }
 
   true
+}
+
+pub fn one_shortcut(maze: Maze) -> List<Pose>? {
+  breadth_first(maze, pose => careless_moves(maze, pose))
 }
 
 // The lanes have to lead to the shop, as a puzzle's do.

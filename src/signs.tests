@@ -1,4 +1,5 @@
 import ./samples { drive, headings, maze_along, pose, round_the_balloon, signs_along }
+import ./shortcuts { one_shortcut }
 
 test "a sign is collected the first time it's driven over, in either direction" {
   balloon = maze_along(round_the_balloon)
@@ -11,7 +12,7 @@ test "a sign is collected the first time it's driven over, in either direction" 
 
 test "a driver who takes a sharp corner collects the sign that's just beyond it" {
   signs = signs_along(round_the_balloon, "A.B........C")
-  shortcut = routes.shortcut(maze_along(round_the_balloon)) else panic("the lanes are connected")
+  shortcut = one_shortcut(maze_along(round_the_balloon)) else panic("the lanes are connected")
   expect collect(signs, shortcut) == [signs[0], signs[2]]
 }
 
