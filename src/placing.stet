@@ -72,6 +72,6 @@ fn scramble(edit signs: [Sign], word: Word, edit rng: Rng) {
   loop {
     rng.shuffle(edit signs)
     shown = signs.map(sign => sign.letter).filter(letter => word.letters.has(letter))
-    if shown != word.letters or word.is_one_letter() { return }
+    if shown != word.letters or word.has_all_letters_alike() { return }
   }
 }

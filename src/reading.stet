@@ -58,7 +58,7 @@ pub fn can_be_read_before(position: Int, other: Int) -> Bool { position - other 
 pub fn gives_away(marks: [Mark], word: Word) -> Bool {
   claim if not result { keeps_secret(marks, word) }
 
-  if word.is_one_letter() { return false }
+  if word.has_all_letters_alike() { return false }
   for cut in 1..word.letters.size {
     for line in marks.map(mark => mark.position) {
       early = marks.filter(mark => can_be_read_before(mark.position, line))

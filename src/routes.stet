@@ -66,13 +66,13 @@ pub fn needs_at_least(maze: Maze, lanes: Size) -> Bool {
     }
 
     if poses.has(maze.finish) { return false }
-    poses = one_lane_on(maze, poses)
+    poses = after_legal_move(maze, poses)
   }
 
   true
 }
 
-fn one_lane_on(maze: Maze, poses: Set<Pose>) -> Set<Pose> {
+fn after_legal_move(maze: Maze, poses: Set<Pose>) -> Set<Pose> {
   claim every from in poses {
     every to: Pose {
       if can_drive(maze, from, to) { result.has(to) }
@@ -118,7 +118,7 @@ fn reached_before(maze: Maze, checkpoint: Pose) -> Set<Pose> {
   claim is_fenced(maze, checkpoint, result)
   claim every pose in result { can_reach(maze, pose) }
 
-  prove leads_to(maze, Drive { poses: [maze.start] }, maze.start)
+  prove ends_at(maze, Drive { poses: [maze.start] }, maze.start)
   var reached = Set<Pose>(), waiting: List<Pose> = [maze.start]
   while waiting.pop() is some(pose) {
     invariant reached.has(maze.start) or waiting.has(maze.start)
@@ -151,12 +151,12 @@ proof fn stays_inside(maze: Maze, checkpoint: Pose, inside: Set<Pose>, route: [P
 // A plain list has a limit on its size. This has none, so any drive can be made one lane longer.
 spec data Drive { poses: List<Pose> }
 
-spec fn leads_to(maze: Maze, drive: Drive, end: Pose) -> Bool {
+spec fn ends_at(maze: Maze, drive: Drive, end: Pose) -> Bool {
   is_drive(maze, drive.poses) and drive.poses[drive.poses.size - 1] == end
 }
 
 spec fn can_reach(maze: Maze, pose: Pose) -> Bool {
-  any drive: Drive { leads_to(maze, drive, pose) }
+  any drive: Drive { ends_at(maze, drive, pose) }
 }
 
 proof fn reaches_one_more(maze: Maze, from: Pose) {
@@ -166,8 +166,8 @@ proof fn reaches_one_more(maze: Maze, from: Pose) {
     if can_drive(maze, from, to) { can_reach(maze, to) }
   } by {
     prove every drive: Drive {
-      if leads_to(maze, drive, from) and can_drive(maze, from, to) {
-        leads_to(maze, Drive { poses: drive.poses + [to] }, to)
+      if ends_at(maze, drive, from) and can_drive(maze, from, to) {
+        ends_at(maze, Drive { poses: drive.poses + [to] }, to)
       }
     }
   }

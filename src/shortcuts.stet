@@ -92,7 +92,7 @@ fn shortest_ways(maze: Maze, poses: Set<Pose>) -> List<List<Pose>> {
   ends = [maze.finish, maze.finish.reversed()].filter(end => poses.has(end))
   if ends.size > 0 { return ends.map(end => [end]) }
 
-  next = one_lane_on(maze, poses)
+  next = after_careless_move(maze, poses)
   rests = shortest_ways(maze, next)
   ways = one_lane_back(maze, poses, rests)
   prove next.has(rests[0][0])
@@ -110,7 +110,7 @@ fn shortest_ways(maze: Maze, poses: Set<Pose>) -> List<List<Pose>> {
   ways
 }
 
-fn one_lane_on(maze: Maze, poses: Set<Pose>) -> Set<Pose> {
+fn after_careless_move(maze: Maze, poses: Set<Pose>) -> Set<Pose> {
   claim every from in poses {
     every to: Pose {
       if can_cut(maze, from, to) { result.has(to) }

@@ -90,7 +90,7 @@ pub fn always_collects(maze: Maze, signs: [Sign], wanted: [Sign]) -> Bool {
 }
 
 // If `after` still has a count, it's the right one for a driver who made `before` and drove on.
-spec fn leads_to(signs: [Sign], wanted: [Sign], before: Progress, after: Progress) -> Bool {
+spec fn keeps_count(signs: [Sign], wanted: [Sign], before: Progress, after: Progress) -> Bool {
   new_count = after.count else return true
   count = before.count else return false
   count <= new_count <= wanted.size
@@ -99,7 +99,7 @@ spec fn leads_to(signs: [Sign], wanted: [Sign], before: Progress, after: Progres
 }
 
 fn drive_on(signs: [Sign], wanted: [Sign], before: Progress, to: Pose) -> Progress {
-  claim result.pose == to and leads_to(signs, wanted, before, result)
+  claim result.pose == to and keeps_count(signs, wanted, before, result)
 
   count = before.count else return Progress { pose: to, count: none }
   held = wanted[..count] + pick_up(signs, wanted[..count], before.pose, to)
@@ -116,7 +116,9 @@ spec fn carries_on(
 ) -> Bool {
   every to: Pose {
     if can_drive(maze, before.pose, to) {
-      any after in known { after.pose == to and leads_to(signs, wanted, before, after) }
+      any after in known {
+        after.pose == to and keeps_count(signs, wanted, before, after)
+      }
     }
   }
 }

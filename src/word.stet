@@ -3,7 +3,7 @@ pub type Word { pub readonly letters: List<Char> }
 
 pub const fewest_letters = 3
 
-pub fn Word.is_one_letter(self) -> Bool { @letters.all(letter => letter == @letters[0]) }
+pub fn Word.has_all_letters_alike(self) -> Bool { @letters.all(letter => letter == @letters[0]) }
 
 pub Word is Shown {
   fn text(self) -> Text { @letters.map(letter => "{letter}").join("") }
