@@ -4,9 +4,8 @@ import io
 import ./decoys { DecoyCount, Quota }
 import ./hunt { Hunt }
 import ./placing { Misfit, has_decoys }
-import ./puzzle { Puzzle }
 import ./search { Level }
-import ./sheet
+import ./sheet { Game }
 import ./word { Word, fewest_letters }
 
 // Draws a maze of farm tracks for a tractor that can't reverse, as an SVG page.
@@ -40,25 +39,24 @@ fn decoy_quota(options: Options, word: Word) -> Quota {
   if options.seed is none { :exactly(one_each) } else { :up_to(one_each) }
 }
 
-// Returns a seed, its puzzle and any word's signs. If the seed is left to us, we try until one
-// fits.
-fn make_puzzle(options: Options) -> (u64, Puzzle, Hunt?) {
+// Returns a seed and its game. If the seed is left to us, we try until one fits.
+fn make_game(options: Options) -> (u64, Game) {
   claim if succeeds
       and options.word is some(word)
       and (options.seed is none or options.decoys is not none) {
-    result.2 is some(hunt) and has_decoys(hunt, word, options.decoys else word.letters.size)
+    result.1 is :with_word(hunt) and has_decoys(hunt, word, options.decoys else word.letters.size)
   }
 
   loop {
     seed = options.seed else u64(Random.below(random_seeds))
     puzzle = search.find_puzzle(options.level, seed)
-    word = options.word else return (seed, puzzle, none)
+    word = options.word else return (seed, :plain(puzzle))
     hunt = placing.hide(puzzle, word, seed, decoy_quota(options, word)) catch misfit {
       if options.seed is none { continue }
       fail misfit
     }
 
-    return (seed, puzzle, hunt)
+    return (seed, :with_word(hunt))
   }
 }
 
@@ -67,8 +65,8 @@ fn pages_share_a_file(options: Options) -> Bool {
   io.is_same_file(options.out?.path() else "/dev/stdout", key.path())
 }
 
-fn warn_of_few_decoys(hidden: Hunt, quota: Quota) {
-  placed = hidden.signs.size - hidden.word.letters.size
+fn warn_of_few_decoys(hunt: Hunt, quota: Quota) {
+  placed = hunt.signs.size - hunt.word.letters.size
   if placed >= quota.count() { return }
   count = placed.with_noun("decoy")
   io.print_error(
@@ -77,23 +75,21 @@ fn warn_of_few_decoys(hidden: Hunt, quota: Quota) {
 }
 
 fn run(options: Options) {
-  (seed, puzzle, hunt) = make_puzzle(options)
+  (seed, game) = make_game(options)
   caption = "Level: {options.level.name} · Seed: {seed}"
 
   // Ask both before and after the save. A new file can't be compared until it's saved, and saving
   // over an old one cuts it off from any redirection that led to it. A bad path for the key is
   // reported the second time, so that it doesn't cost the maze.
   was_shared = pages_share_a_file(options) catch _ { false }
-  io.save_or_print(options.out?.path(), add => add(sheet.maze_sheet(puzzle, caption, hunt)))
+  io.save_or_print(options.out?.path(), add => add(sheet.maze_sheet(game, caption)))
   if was_shared or pages_share_a_file(options) { fail KeyWouldReplaceMaze {} }
 
   if options.key is some(key) {
-    io.save_or_print(key.path(), add => add(sheet.key_sheet(puzzle, caption, hunt)))
+    io.save_or_print(key.path(), add => add(sheet.key_sheet(game, caption)))
   }
 
-  if hunt is some(hidden) {
-    warn_of_few_decoys(hidden, decoy_quota(options, hidden.word))
-  }
+  if game is :with_word(hunt) { warn_of_few_decoys(hunt, decoy_quota(options, hunt.word)) }
 }
 
 fn main() -> u8 {

@@ -42,7 +42,7 @@ test "whatever the seed, the tractor, the word START and the shop hide only thei
 
 test "as they're drawn, props are on the meadow, and hide no lane and no other picture" {
   set_time_limit(120s)
-  svg = maze_sheet(find_puzzle(each(Level.all), 0), "")
+  svg = maze_sheet(:plain(find_puzzle(each(Level.all), 0)), "")
   scene = measure(svg)
   lanes = strokes(svg, "lanes")
   clearance = width(svg, "edges") / 2.0

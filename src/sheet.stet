@@ -8,6 +8,16 @@ import ./meadow { fit, full_meadow, meadow_corner, short_meadow, sign_center, si
 import ./puzzle { Puzzle }
 import ./scenery { scenery }
 
+// What a sheet shows. A hunt holds its own puzzle, so its signs can't be drawn on another's lanes.
+pub type Game = plain(Puzzle) | with_word(Hunt)
+
+fn Game.puzzle(self) -> read Puzzle {
+  match self {
+    :plain(puzzle) => puzzle
+    :with_word(hunt) => hunt.puzzle
+  }
+}
+
 // Three small pictures that teach the turning rule.
 const rules: Html = embed "art/rules.svg"
 
@@ -60,17 +70,23 @@ fn boxes(letters: [Char?]) -> Html {
   Html.join(parts)
 }
 
-// `game` holds the signs and the boxes, if there's a secret word.
+// The signs and the boxes, if there's a secret word.
+fn Game.word_parts(self, fills_boxes: Bool) -> Html? {
+  :with_word(hunt) = self else return none
+  letters = hunt.word.letters.map(letter => if fills_boxes { some(letter) } else { none })
+  Html.join([drawn_signs(hunt), boxes(letters)])
+}
+
 fn page(
   maze: Maze,
   subtitle: Str,
   advice: Html,
   caption: Str,
   tracks: Html,
-  game: Html? = none,
+  word_parts: Html? = none,
 ) -> Text {
-  meadow_size = if game is none { full_meadow } else { short_meadow }
-  game_if_any: Html = game else ""
+  meadow_size = if word_parts is none { full_meadow } else { short_meadow }
+  word_parts_if_any: Html = word_parts else ""
   svg: Html = """
     <svg xmlns="http://www.w3.org/2000/svg" width="210mm" height="297mm" viewBox="0 0 2100 2970" font-family="Verdana, 'DejaVu Sans', sans-serif" text-anchor="middle" fill="#3b2a17">
     <title>The Tractor Can't Reverse</title>
@@ -81,32 +97,26 @@ fn page(
     {advice}<rect x="{meadow_corner.x}" y="{meadow_corner.y}" width="{meadow_size.x}" height="{meadow_size.y}" rx="60" fill="#c4e09b"/>
     <g transform="{fit(maze.field, meadow_size).transform()}">
     {tracks}{scenery(maze)}</g>
-    {game_if_any}{rules}<text x="1050" y="2875" font-size="30" fill="#75675a">{caption}</text>
+    {word_parts_if_any}{rules}<text x="1050" y="2875" font-size="30" fill="#75675a">{caption}</text>
     </svg>
 
     """
   svg.xml()
 }
 
-pub fn maze_sheet(puzzle: Puzzle, caption: Str, hunt: Hunt? = none) -> Text {
+pub fn maze_sheet(game: Game, caption: Str) -> Text {
   subtitle = "Drive to the farm shop, forward all the way. You'll need a loop to turn around!"
-  first_step = if hunt is none { "Lift your pencil" } else { "Rub out your letters" }
+  first_step = if game is :plain(_) { "Lift your pencil" } else { "Rub out your letters" }
   advice: Html = """
     <text x="1050" y="330" font-size="36">Stuck, or going round in circles? {first_step} and begin again at START.</text>
 
     """
-  game = hunt.map(hidden => Html.join([
-    drawn_signs(hidden),
-    boxes(List.filled(hidden.word.letters.size, none)),
-  ]))
-  page(puzzle.maze, subtitle, advice, caption, drawing.tracks(puzzle.maze), game)
+  maze = game.puzzle().maze
+  page(maze, subtitle, advice, caption, drawing.tracks(maze), game.word_parts(fills_boxes: false))
 }
 
-pub fn key_sheet(puzzle: Puzzle, caption: Str, hunt: Hunt? = none) -> Text {
+pub fn key_sheet(game: Game, caption: Str) -> Text {
   subtitle = "The key: follow the arrows. Blue is where you drive back along a lane you've used."
-  game = hunt.map(hidden => Html.join([
-    drawn_signs(hidden),
-    boxes(hidden.word.letters.map(letter => some(letter))),
-  ]))
-  page(puzzle.maze, subtitle, advice: "", caption, drawing.tracks_with_key(puzzle), game)
+  (maze, tracks) = (game.puzzle().maze, drawing.tracks_with_key(game.puzzle()))
+  page(maze, subtitle, advice: "", caption, tracks, game.word_parts(fills_boxes: true))
 }

@@ -131,8 +131,8 @@ test "each level asks for just what's promised" {
 test "at every level, the picture is as hard as promised, and the tractor can reach every lane" {
   set_time_limit(300s)
   level = each(Level.all)
-  solution =
-    solve_by_pencil(maze_sheet(find_puzzle(level, if level == :easy { 47 } else { 0 }), ""))
+  puzzle = find_puzzle(level, if level == :easy { 47 } else { 0 })
+  solution = solve_by_pencil(maze_sheet(:plain(puzzle), ""))
   (turnarounds, forks) = promised(level)
   expect solution.turnarounds >= turnarounds
   expect solution.forks >= forks
@@ -187,8 +187,8 @@ test "at every level, the picture needs a loop, and the key is a smooth way of t
   set_time_limit(300s)
   level = each(Level.all)
   puzzle = find_puzzle(level, 2)
-  maze_page = maze_sheet(puzzle, "")
-  key_page = key_sheet(puzzle, "")
+  maze_page = maze_sheet(:plain(puzzle), "")
+  key_page = key_sheet(:plain(puzzle), "")
   expect_only_smooth_three_way_junctions(maze_page)
   expect_lanes_only_touch_at_junctions_and_bridges(maze_page)
   expect_only_possible_lanes(maze_page, level.field())
@@ -209,8 +209,8 @@ fn layers(svg: Str) -> List<Text> {
 
 test "each layer covers just those that it should" {
   puzzle = find_puzzle(:easy, 2)
-  expect layers(maze_sheet(puzzle, "")) == ["edges", "lanes", "walls", "decks"]
-  expect layers(key_sheet(puzzle, "")) == [
+  expect layers(maze_sheet(:plain(puzzle), "")) == ["edges", "lanes", "walls", "decks"]
+  expect layers(key_sheet(:plain(puzzle), "")) == [
     "edges", "lanes", "key", "returns", "walls", "decks", "key-on-bridges", "returns-on-bridges",
     "arrows", "return-arrows",
   ]
@@ -218,8 +218,8 @@ test "each layer covers just those that it should" {
 
 test "the key's page has the same lanes and bridges as the maze's, and every lane has its edges" {
   puzzle = find_puzzle(:easy, 2)
-  maze_page = maze_sheet(puzzle, "")
-  key_page = key_sheet(puzzle, "")
+  maze_page = maze_sheet(:plain(puzzle), "")
+  key_page = key_sheet(:plain(puzzle), "")
   for id in layers(maze_page) {
     expect attribute(key_page, id, "d") == attribute(maze_page, id, "d")
   }
@@ -235,7 +235,7 @@ fn hue(color: Str) -> Str {
 }
 
 test "the key is red and its returns are blue, and nothing changes its look on a bridge" {
-  svg = key_sheet(find_puzzle(:easy, 2), "")
+  svg = key_sheet(:plain(find_puzzle(:easy, 2)), "")
   for (below, above) in [
     ("lanes", "decks"),
     ("key", "key-on-bridges"),
@@ -258,8 +258,8 @@ test "the key is red and its returns are blue, and nothing changes its look on a
 test "whatever the seed, the lanes, the tractor and the shop are on the meadow, and nearly fill it" {
   field = each(Level.all).field()
   maze = first_track(field)
-  empty_game: Html = ""
-  svg = page(maze, "", "", "", drawing.tracks(maze), each(none, some(empty_game)))
+  no_signs: Html = ""
+  svg = page(maze, "", "", "", drawing.tracks(maze), each(none, some(no_signs)))
   scene = measure(svg)
   lanes = driveways(field) + field.cells().flat_map(cell => possible_lanes(field, cell))
   tracks = around(lanes.flat_map(lane => lane.points)).grown(width(svg, "walls") / 2.0)
@@ -281,12 +281,12 @@ test "at every level, a word keeps the rules, and only shrinks the maze, by less
   set_time_limit(300s)
   puzzle = find_puzzle(each(Level.all), 3)
   hidden = placing.hide(puzzle, secret("quince"), 3, :up_to(6))
-  (maze_page, key_page) = (maze_sheet(puzzle, "", hidden), key_sheet(puzzle, "", hidden))
+  (maze_page, key_page) = (maze_sheet(:with_word(hidden), ""), key_sheet(:with_word(hidden), ""))
   expect_word_game(maze_page, key_page, "QUINCE")
 
   for (with_word, plain) in [
-    (maze_page, maze_sheet(puzzle, "")),
-    (key_page, key_sheet(puzzle, "")),
+    (maze_page, maze_sheet(:plain(puzzle), "")),
+    (key_page, key_sheet(:plain(puzzle), "")),
   ] {
     expect layers(with_word) == layers(plain)
     expect layers(plain).all(id => attribute(with_word, id, "d") == attribute(plain, id, "d"))
@@ -298,7 +298,7 @@ test "at every level, a word keeps the rules, and only shrinks the maze, by less
 test "whatever the seed, a sign is on the meadow, and hides neither the tractor nor the shop" {
   field = each(Level.all).field()
   maze = first_track(field)
-  scene = measure(page(maze, "", "", "", drawing.tracks(maze), game: ""))
+  scene = measure(page(maze, "", "", "", drawing.tracks(maze), word_parts: ""))
   radius = sign_radius_in(field)
   shapes = scene.pictures[0] + scene.pictures[1]
   for lane in field.cells().flat_map(cell => possible_lanes(field, cell)) {
