@@ -75,9 +75,9 @@ the seed that you gave, and then nothing is printed or saved.
 - **The search for a maze has no time limit.** It tries again until it succeeds.
 
 ## What's proved and what's only tested
-The proofs are about the plan of lanes and signs, and not about the pictures. A judge checks each
-plan on every run, and its checks are proved to let nothing through that breaks the rules below. A
-maze that fails is thrown away, and a key or signs that failed would stop the program.
+The proofs are about the plan of lanes and signs, and not about the pictures. Most of these rules
+are checked on every run, by a judge that's proved to let nothing wrong through. A maze that fails
+is thrown away, and a key or signs that failed would stop the program.
 
 **These are proved of every maze that's made.**
 - The tractor may take just those lanes that start straight ahead of it. It never backs out or
@@ -92,15 +92,17 @@ maze that fails is thrown away, and a key or signs that failed would stop the pr
 - Every legal route collects the same signs in the same order, and they spell exactly the word.
 - Each way of fewest lanes that ignores the turning rule misses one of those signs, though not
   always the same one. The judge only rejects signs under this rule if such a way passes them all.
-- The word's signs don't spell it down or across the page, unless its letters are all alike.
+- The word's signs don't spell it down or across the page, unless its letters are all alike. Working
+  out where each sign is on the page is only tested.
 - `--decoys N` gives exactly N signs with other letters. With neither `--decoys` nor `--seed`,
   there's one for each letter. The number of decoys never moves a letter of the word.
 
 **Everything else is only tested,** mostly on a few seeds at each level.
-- Tests check that a maze is found, that a seed always gives the same pages, and that a word's signs
-  are as even as they can be. Nothing proves that a seed is only refused when it has no room.
-  slow/refusals.sh, which the gate doesn't run, checks that of seeds 1 to 100, at least 85 easy ones
-  take six letters, 95 take EGG, and 95 medium ones take ten letters.
+- Tests check that a maze is found, and that a seed always gives the same pages. For short words on
+  samples of ten lanes, they check that the word fits whenever it could, and that no choice is
+  more even. Nothing proves that a seed is only refused when it has no room. Of seeds 1 to 100, at
+  least 85 easy ones have to take six letters, 95 easy ones EGG, and 95 medium ones ten letters.
+  That's counted by slow/refusals.sh, which the gate doesn't run.
 - Each level's loops and forks are checked on every run, by a count that's only tested.
 - Tests read the SVG back to see that it shows the plan: the turns at each junction, the bridges,
   the key, and where each sign is, alone on its lane and hiding nothing. Some cover every lane that
